@@ -1,0 +1,19 @@
+# Notes
+
+## Open questions
+
+- **Does a low-ranked bill come before a high-ranked flexible need?** The spec sets money aside for
+  bills and "shares the rest", so here it does: a roof entered as a bill of rank 3 is paid before
+  medicine entered as a flexible need of rank 1. A need that mustn't wait should be entered as a bill.
+- **Is a bill that misses its deadline paid late?** Not here. It's shown as unmet, and its money goes
+  to others. She is given a later date that the leftovers could meet, but the plan doesn't send it.
+- **Can an exchange rate change during the plan?** Not here. Each currency has one assumed rate.
+
+## Rules that must always hold
+
+1. What I keep for myself is never touched, on any payday, and I never send money before I've earned it.
+2. A bill is paid in full by its deadline, or it gets nothing and is shown as unmet.
+3. A bill never goes unmet because of something that I ranked lower.
+4. What I keep, what I send, the fees and what's left over add up to my income exactly.
+5. The date that I tell a relative is the day that a transfer with their money in it arrives.
+6. I never pay for two transfers to one household on one payday.

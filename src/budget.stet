@@ -1,0 +1,115 @@
+// What she enters: paydays, households and requests.
+import time { Date }
+import ./money { Amount, Currency, PositiveAmount, Tariff, max_amount }
+
+// `keep` is her own living costs until the next payday. If it's more than `pay`, earlier paydays
+// make up the difference.
+pub data Payday { date: Date, pay: Amount, keep: Amount }
+
+pub data Household { name: Text, currency: Currency, tariff: Tariff, days_to_arrive: u16 = 0 }
+
+// A bill is all or nothing. Any part of a flexible need helps.
+pub type Kind = bill | flexible
+
+// Rank 1 matters most.
+pub type Rank = Int where it >= 1
+
+// `household` is a position in the budget's households, and `amount` is in that one's currency.
+pub data Request {
+  name: Text,
+  household: Size,
+  kind: Kind,
+  rank: Rank,
+  amount: PositiveAmount,
+  due: Date,
+}
+
+// Paydays, households and requests are known elsewhere by their positions in these lists.
+pub type Budget {
+  pub readonly currency: Currency,
+  pub readonly paydays: List<Payday>,
+  pub readonly households: List<Household>,
+  pub readonly requests: List<Request>,
+}
+  claim every at in 1..@paydays.size { @paydays[at - 1].date < @paydays[at].date }
+  claim every request in @requests { request.household < @households.size }
+
+pub type BudgetError =
+  | paydays_out_of_order
+  | too_much_income
+  | cannot_live(on: Date, short: Amount)
+  | no_such_household(request: Size)
+  | too_much_asked(household: Size)
+
+// `currency` is that of her wages. Paydays go in order, with one for each date.
+pub fn Budget.new(
+  take currency: Currency,
+  take paydays: List<Payday>,
+  take households: List<Household>,
+  take requests: List<Request>,
+) -> Budget {
+  for at in 1..paydays.size {
+    if paydays[at - 1].date >= paydays[at].date { fail BudgetError.paydays_out_of_order }
+  }
+
+  if requests.find_where(request => request.household >= households.size) is some(request) {
+    fail BudgetError.no_such_household(request)
+  }
+
+  check_wages(paydays)
+  check_totals_asked(requests, households.size)
+  Budget { currency, paydays, households, requests }
+}
+
+// If her wages don't cover her own costs, then no plan can leave those costs untouched.
+fn check_wages(paydays: [Payday]) {
+  var income: Amount = 0, spare = 0
+  for payday in paydays {
+    income = Amount.of(income + payday.pay) else fail BudgetError.too_much_income
+    spare += payday.pay - payday.keep
+    if spare < 0 { fail BudgetError.cannot_live(on: payday.date, short: -spare) }
+  }
+}
+
+// One transfer may carry all that a household asked for, so that has to be an Amount too.
+fn check_totals_asked(requests: [Request], household_count: Size) {
+  var totals = List.filled(household_count, 0)
+  for request in requests {
+    totals[request.household] += request.amount
+    if totals[request.household] > max_amount { fail BudgetError.too_much_asked(request.household) }
+  }
+}
+
+// The day on which a transfer that leaves on this payday arrives, as a `Date.day_number`.
+pub fn Budget.arrival_day(self, payday: Size, household: Size) -> Int {
+  require payday < @paydays.size, household < @households.size
+
+  Int(@paydays[payday].date.day_number()) + Int(@households[household].days_to_arrive)
+}
+
+// Money that arrives on the due date is in time.
+pub fn Budget.is_in_time(self, payday: Size, request: Request) -> Bool {
+  require payday < @paydays.size, request.household < @households.size
+
+  @arrival_day(payday, request.household) <= request.due.day_number()
+}
+
+// Returns the last payday whose transfer would arrive in time, or none if even the first is too
+// late.
+pub fn Budget.last_chance(self, request: Request) -> Size? {
+  for payday in reverse 0..@paydays.size {
+    if @is_in_time(payday, request) { return payday }
+  }
+
+  none
+}
+
+// For each payday, the most that she can have spent on transfers by then.
+pub fn Budget.spending_limits(self) -> List<Int> {
+  var limits = List<Int>()
+  for payday in @paydays {
+    limits.push((limits.last() else 0) + payday.pay - payday.keep)
+  }
+
+  limits
+}

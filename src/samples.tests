@@ -1,0 +1,32 @@
+// Short ways to write budgets in tests. Dates are days of January 2027, and may run past its end.
+import time { Date }
+import ./budget { Budget, Household, Payday, Request }
+import ./money { Currency, Rate, Tariff }
+
+pub fn day(number: Int) -> Date {
+  Date { year: 2027, month: 1, day: 1 }.plus_days(number - 1) else panic("a day is near 2027")
+}
+
+pub fn payday(on: Int, pay: Int, keep: Int = 0) -> Payday { Payday { date: day(on), pay, keep } }
+
+// A household whose money is worth the same as hers.
+pub fn home(flat_fee: Int = 0, days_to_arrive: u16 = 0) -> Household {
+  Household {
+    name: "home",
+    currency: Currency { code: "USD" },
+    tariff: Tariff { rate: Rate { sent: 1, received: 1 }, flat_fee },
+    days_to_arrive,
+  }
+}
+
+pub fn bill(amount: Int, due: Int, rank: Int = 1, household: Int = 0) -> Request {
+  Request { name: "bill", household, kind: :bill, rank, amount, due: day(due) }
+}
+
+pub fn need(amount: Int, due: Int, rank: Int = 1, household: Int = 0) -> Request {
+  Request { name: "need", household, kind: :flexible, rank, amount, due: day(due) }
+}
+
+pub fn budget_of(paydays: [Payday], households: [Household], requests: [Request]) -> Budget {
+  Budget.new(Currency { code: "USD" }, copy paydays, copy households, copy requests)
+}

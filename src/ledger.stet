@@ -1,0 +1,110 @@
+// Turns promises into transfers, and accounts for every cent of each paycheck.
+import ./budget { Budget, Payday }
+import ./money { Amount, PositiveAmount, Price }
+
+// Money for one request, in the household's currency, and the payday on which it leaves.
+pub data Promise { household: Size, payday: Size, amount: PositiveAmount }
+
+// `delivers` is in the household's currency.
+pub data Transfer { household: Size, delivers: PositiveAmount, price: Price }
+
+// One payday. `held` is what remains afterward, apart from what she keeps for herself.
+pub data Statement { transfers: List<Transfer>, held: Amount }
+
+spec fn cost_of(transfers: [Transfer]) -> Int {
+  transfers.sum(transfer => transfer.price.sent + transfer.price.fee)
+}
+
+spec fn promised(promises: [Promise], payday: Int, household: Int) -> Int {
+  promises
+    .filter(promise => promise.payday == payday)
+    .sum(promise => if promise.household == household { promise.amount } else { 0 })
+}
+
+// A household gets one transfer if it was promised anything, and otherwise none. The transfer
+// delivers all that was promised, at the household's tariff.
+pub spec fn carries(
+  transfers: [Transfer],
+  budget: Budget,
+  promises: [Promise],
+  payday: Int,
+) -> Bool {
+  (every household in 0..budget.households.size {
+    transfers.count(transfer => transfer.household == household)
+      == if promised(promises, payday, household) > 0 { 1 } else { 0 }
+  })
+    and every transfer in transfers {
+      transfer.household < budget.households.size
+        and transfer.delivers == promised(promises, payday, transfer.household)
+        and budget.households[transfer.household].tariff.charges(transfer.price, transfer.delivers)
+    }
+}
+
+pub spec fn held_before(statements: [Statement], payday: Int) -> Int {
+  if 1 <= payday <= statements.size { statements[payday - 1].held } else { 0 }
+}
+
+// What she had and what she's paid are kept, spent on transfers or held. Since what's held is never
+// negative, transfers use neither what she keeps nor wages that are still to come.
+pub spec fn Statement.balances(self, had: Int, payday: Payday) -> Bool {
+  had + payday.pay == payday.keep + cost_of(@transfers) + @held
+}
+
+pub spec fn accounts_for(statements: [Statement], budget: Budget, promises: [Promise]) -> Bool {
+  statements.size == budget.paydays.size and every payday in 0..statements.size {
+    carries(statements[payday].transfers, budget, promises, payday)
+      and statements[payday].balances(held_before(statements, payday), budget.paydays[payday])
+  }
+}
+
+// Returns a statement for each payday, or none if she can't afford these promises.
+pub fn settle(budget: Budget, promises: [Promise]) -> List<Statement>? {
+  claim if result is some(statements) { accounts_for(statements, budget, promises) }
+
+  var statements = List<Statement>(), held: Amount = 0
+  for at, payday in budget.paydays {
+    invariant statements.size == at and held == held_before(statements, at)
+    invariant every done in 0..at { carries(statements[done].transfers, budget, promises, done) }
+    invariant every done in 0..at {
+      statements[done].balances(held_before(statements, done), budget.paydays[done])
+    }
+
+    transfers = try transfers_on(budget, promises, at)
+    held = try left_after(transfers, held + payday.pay - payday.keep)
+    statements.push(Statement { transfers, held })
+  }
+
+  statements
+}
+
+// Subtracts one transfer at a time, since their total might overflow.
+fn left_after(transfers: [Transfer], available: Int) -> Amount? {
+  claim if result is some(rest) { rest == available - cost_of(transfers) }
+
+  var left = available
+  for at, transfer in transfers {
+    invariant left == available - cost_of(transfers[..at])
+
+    left -= transfer.price.total()
+    if left < 0 { return none }
+  }
+
+  if left < 0 { none } else { Amount(left) }
+}
+
+// Returns none if a transfer would cost more than any income.
+fn transfers_on(budget: Budget, promises: [Promise], payday: Size) -> List<Transfer>? {
+  claim if result is some(transfers) { carries(transfers, budget, promises, payday) }
+
+  leaving = promises.filter(promise => promise.payday == payday)
+  var transfers = List<Transfer>()
+  for household in 0..budget.households.size {
+    delivers =
+      leaving.sum(promise => if promise.household == household { Int(promise.amount) } else { 0 })
+    if delivers == 0 { continue }
+    price = try budget.households[household].tariff.price(delivers)
+    transfers.push(Transfer { household, delivers, price })
+  }
+
+  transfers
+}

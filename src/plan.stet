@@ -1,0 +1,137 @@
+// A plan, and the rules that every plan keeps. The planner only proposes changes, so however it
+// searches, it can't break them.
+import time { Date }
+import ./budget { Budget, Request }
+import ./ledger { Promise, Statement, accounts_for, held_before }
+import ./money { Amount, PositiveAmount }
+
+// `promises` has an entry for each request, and `statements` one for each payday.
+pub type Plan {
+  pub readonly budget: Budget,
+  pub readonly promises: List<Promise?>,
+  pub readonly statements: List<Statement>,
+}
+  claim @promises.size == @budget.requests.size
+  claim every at in 0..@promises.size {
+    if @promises[at] is some(promise) { honors(promise, @budget.requests[at], @budget) }
+  }
+  claim accounts_for(@statements, @budget, @promises.filter_map(promise => promise))
+
+// The money goes to the right household by the due date. It's never more than was asked, and for a
+// bill it's never less.
+spec fn honors(promise: Promise, request: Request, budget: Budget) -> Bool {
+  promise.household == request.household
+    and promise.household < budget.households.size
+    and promise.payday < budget.paydays.size
+    and arrival(budget, promise) <= request.due.day_number()
+    and promise.amount <= request.amount
+    and if request.kind == :bill { promise.amount == request.amount }
+}
+
+spec fn arrival(budget: Budget, promise: Promise) -> Int {
+  require promise.payday < budget.paydays.size, promise.household < budget.households.size
+
+  budget.paydays[promise.payday].date.day_number()
+    + budget.households[promise.household].days_to_arrive
+}
+
+// A plan that sends nothing.
+pub fn Plan.empty(take budget: Budget) -> Plan {
+  claim identical(result.budget, old budget)
+  claim every promise in result.promises { promise is none }
+
+  promises = List<Promise?>.filled(budget.requests.size, none)
+  statements = ledger.settle(budget, promises.filter_map(promise => promise))
+    else panic("a budget's wages cover her living costs")
+  Plan { budget, promises, statements }
+}
+
+// Replaces the promises, unless the new ones break a request's terms or she can't afford them.
+pub fn Plan.revise(edit self, promises: [Promise?]) -> Bool {
+  require promises.size == @promises.size
+  claim identical(@budget, old @budget)
+  claim if result { @promises == promises } else { identical(self, old self) }
+
+  for at, request in @budget.requests {
+    if promises[at] is some(promise) and not meets_terms(promise, request, @budget) { return false }
+  }
+
+  @statements = ledger.settle(@budget, promises.filter_map(promise => promise)) else return false
+  @promises = copy promises
+  true
+}
+
+fn meets_terms(promise: Promise, request: Request, budget: Budget) -> Bool {
+  if promise.household != request.household or promise.payday >= budget.paydays.size {
+    return false
+  }
+
+  budget.is_in_time(promise.payday, request) and match request.kind {
+    :bill => promise.amount == request.amount
+    :flexible => promise.amount <= request.amount
+  }
+}
+
+// What to tell a relative. `too_soon` means that no payday's transfer would arrive in time.
+pub type Answer =
+  | in_full(arrives: Date)
+  | in_part(amount: PositiveAmount, arrives: Date)
+  | no_money
+  | too_soon
+
+pub fn Plan.answer(self, request: Size) -> Answer {
+  require request < @promises.size
+  spec asked = @budget.requests[request]
+  claim match result {
+    :in_full(arrives) => @sends(request, asked.amount, arrives)
+    :in_part(amount, arrives) => @sends(request, amount, arrives) and amount < asked.amount
+    :no_money | :too_soon => @promises[request] is none
+  }
+
+  claim if asked.kind == :bill { result is not :in_part(_, _) }
+
+  wanted = @budget.requests[request]
+  promise = @promises[request] else {
+    return if @budget.last_chance(wanted) is none { :too_soon } else { :no_money }
+  }
+
+  arrives = Date.from_day_number(@budget.arrival_day(promise.payday, promise.household))
+  if promise.amount == wanted.amount {
+    :in_full(arrives)
+  } else {
+    :in_part(promise.amount, arrives)
+  }
+}
+
+// This amount leaves for this request, and arrives on this date, which isn't after it's due.
+spec fn Plan.sends(self, request: Size, amount: Int, arrives: Date) -> Bool {
+  request < @promises.size
+    and @promises[request] is some(promise)
+    and promise.amount == amount
+    and arrives.day_number() == arrival(@budget, promise)
+    and arrives.day_number() <= @budget.requests[request].due.day_number()
+}
+
+pub data Totals { income: Amount, kept: Amount, sent: Amount, fees: Amount, left_over: Amount }
+
+pub fn Plan.totals(self) -> Totals {
+  claim result.income == @budget.paydays.sum(payday => payday.pay)
+  claim result.kept == @budget.paydays.sum(payday => payday.keep)
+  claim result.sent == @statements.sum(each => each.transfers.sum(transfer => transfer.price.sent))
+  claim result.fees == @statements.sum(each => each.transfers.sum(transfer => transfer.price.fee))
+  claim result.kept + result.sent + result.fees + result.left_over == result.income
+
+  var totals = Totals { income: 0, kept: 0, sent: 0, fees: 0, left_over: 0 }
+  for at, statement in @statements {
+    invariant totals.left_over == held_before(@statements, at)
+    invariant totals.kept + totals.sent + totals.fees + totals.left_over == totals.income
+
+    totals.income += @budget.paydays[at].pay
+    totals.kept += @budget.paydays[at].keep
+    totals.sent += statement.transfers.sum(transfer => transfer.price.sent)
+    totals.fees += statement.transfers.sum(transfer => transfer.price.fee)
+    totals.left_over = statement.held
+  }
+
+  totals
+}

@@ -2,11 +2,19 @@
 import ./budget { Budget, Kind }
 import ./plan { Plan }
 import ./scheduler { Scheduler }
+import ./search { Width }
 
-pub fn make_plan(budget: Budget) -> Plan {
-  claim identical(result.budget, budget)
+pub const default_width = 500
 
-  var scheduler = Scheduler.new(budget)
+// If `is_exhaustive` is false, the budget had too many ways to combine transfers for all of them to
+// be tried. The plan still keeps every rule, but a wider search might save a fee and send more.
+pub data Proposal { plan: Plan, is_exhaustive: Bool }
+
+// `width` is how many ways of combining transfers are kept in view at once.
+pub fn make_plan(budget: Budget, width: Width = default_width) -> Proposal {
+  claim identical(result.plan.budget, budget)
+
+  var scheduler = Scheduler.new(budget, width)
   bills = by_priority(budget, :bill)
   for at, bill in bills {
     invariant identical(scheduler.plan.budget, budget)
@@ -17,7 +25,8 @@ pub fn make_plan(budget: Budget) -> Plan {
     decide_bill(edit scheduler, bill)
   }
 
-  scheduler.plan
+  scheduler.cut_fees()
+  Proposal { plan: scheduler.plan, is_exhaustive: scheduler.is_exhaustive }
 }
 
 // Within a rank, what's due sooner comes first, and then what she listed first.

@@ -3,18 +3,24 @@ import ./budget { Budget }
 import ./ledger { Promise }
 import ./money { Amount }
 import ./plan { Plan }
+import ./search { Demand, Width }
 import ./timetable { Timetable }
 
-// `last_chances` is `Budget.last_chance` for each request.
-pub type Scheduler { pub readonly plan: Plan, last_chances: List<Size?> }
+pub type Scheduler {
+  pub readonly plan: Plan,
+  pub readonly is_exhaustive: Bool = true,  // No answer has rested on a search that was cut short.
+  last_chances: List<Size?>,                // `Budget.last_chance` for each request
+  width: Width,
+}
 
-pub fn Scheduler.new(budget: Budget) -> Scheduler {
+pub fn Scheduler.new(budget: Budget, width: Width) -> Scheduler {
   claim identical(result.plan.budget, budget)
   claim every promise in result.plan.promises { promise is none }
 
   Scheduler {
     plan: Plan.empty(budget),
     last_chances: budget.requests.map(request => budget.last_chance(request)),
+    width,
   }
 }
 
@@ -29,7 +35,9 @@ pub fn Scheduler.try_amounts(edit self, amounts: [Amount]) -> Bool {
   claim identical(@plan.budget, old @plan.budget)
   claim if result { sends(@plan, amounts) } else { identical(@plan, old @plan) }
 
-  // The transfers that are already planned cost no more fees.
+  // First try the transfers that are already planned, and then one more for each changed request.
+  // That's quick, and means that a search which is cut short can't refuse what's plainly
+  // affordable.
   var timetable = @current_timetable()
   if @try_timetable(amounts, timetable) { return true }
 
@@ -38,7 +46,42 @@ pub fn Scheduler.try_amounts(edit self, amounts: [Amount]) -> Bool {
     timetable.add(request.household, @last_chances[at] else return false)
   }
 
-  @try_timetable(amounts, timetable)
+  if @try_timetable(amounts, timetable) { return true }
+
+  finding = search.cheapest_timetable(@plan.budget, @demands(amounts), @width)
+  if finding.timetable is some(found) { return @try_timetable(amounts, found) }
+  if not finding.is_exhaustive { @is_exhaustive = false }
+  false
+}
+
+// Sends the same amounts for the least in fees.
+pub fn Scheduler.cut_fees(edit self) {
+  claim identical(@plan.budget, old @plan.budget)
+  claim every at in 0..@plan.promises.size {
+    amount_of(@plan.promises[at]) == amount_of((old @plan.promises)[at])
+  }
+
+  amounts = @amounts()
+  finding = search.cheapest_timetable(@plan.budget, @demands(amounts), @width)
+  if not finding.is_exhaustive { @is_exhaustive = false }
+  timetable = finding.timetable else return
+
+  // A search that was cut short may have done worse than the plan that she has.
+  before = copy @plan
+  if @try_timetable(amounts, timetable) and @plan.totals().left_over < before.totals().left_over {
+    @plan = before
+  }
+}
+
+fn Scheduler.demands(self, amounts: [Amount]) -> List<Demand> {
+  var demands = List<Demand>()
+  for at, amount in amounts {
+    if amount == 0 { continue }
+    last_chance = @last_chances[at] else panic("only a request that can be reached has an amount")
+    demands.push(Demand { household: @plan.budget.requests[at].household, last_chance, amount })
+  }
+
+  demands
 }
 
 pub spec fn sends(plan: Plan, amounts: [Amount]) -> Bool {

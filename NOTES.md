@@ -17,3 +17,16 @@
 4. What I keep, what I send, the fees and what's left over add up to my income exactly.
 5. The date that I tell a relative is the day that a transfer with their money in it arrives.
 6. I never pay for two transfers to one household on one payday.
+
+## Other rules
+
+- Within a rank, the bill that's due sooner is decided first, and then the one that's listed first.
+- Money that arrives on the due date is in time. Weekends and holidays aren't counted apart.
+- Each request travels whole, in the last transfer to its household that's in time for it.
+- A transfer leaves on the last payday that's in time for all that it carries. Until then she holds
+  the money, so it's still hers if something more urgent comes up.
+- The exchange and the percent fee are rounded up to her currency's smallest unit, once for each
+  transfer. A relative may get a little more than was promised, but never less.
+- A budget is refused if her wages so far don't cover her own costs on some payday.
+- An amount, her whole income and all that one household asks for are each at most 10^15 of the
+  currency's smallest unit.

@@ -1,4 +1,5 @@
 import ./budget { Household, Payday, Request }
+import ./model
 import ./plan { Answer }
 import ./samples { bill, budget_of, day, home, payday }
 
@@ -72,4 +73,58 @@ test "transfers are rearranged when the fee that's saved pays for one more bill"
 test "a search that's cut short says so" {
   proposal = make_plan(tight_budget(), width: 1)
   expect proposal.plan.answer(4) == :no_money and not proposal.is_exhaustive
+}
+
+fn amounts_sent(plan: Plan) -> List<Int> {
+  plan.promises.map(promise => Int(promise?.amount else 0))
+}
+
+// Each generated test takes this many budgets from its seed, since close calls are rare.
+const budgets_per_seed: u64 = 10
+
+test "a bill is unmet only if no paydays at all could pay it with those ahead of it" (seed: u64) {
+  for offset in 0..budgets_per_seed {
+    budget = model.small_budget(seed +% offset)
+    sent = amounts_sent(make_plan(budget).plan)
+    var ahead = List.filled(sent.size, 0)
+    for at in model.pecking_order(budget) {
+      if budget.requests[at].kind != :bill { continue }
+      ahead[at] = budget.requests[at].amount
+      if model.most_left_over(budget, ahead) is none { ahead[at] = 0 }
+      expect sent[at] == ahead[at]
+    }
+  }
+}
+
+test "no other choice of paydays costs less" (seed: u64) {
+  for offset in 0..budgets_per_seed {
+    budget = model.small_budget(seed +% offset)
+    proposal = make_plan(budget)
+    expect proposal.is_exhaustive
+    expect model.most_left_over(budget, amounts_sent(proposal.plan))
+      == proposal.plan.totals().left_over
+  }
+}
+
+test "dropping everything of a lower rank changes no bill's fate, at any width" (seed: u64) {
+  budget = model.small_budget(seed)
+  (rank, width) = (each(1, 2), each(1, 2, default_width))
+  higher = budget_of(
+    budget.paydays,
+    budget.households,
+    budget.requests.filter(request => request.rank <= rank),
+  )
+  expect bills_paid(make_plan(higher, width).plan, rank)
+    == bills_paid(make_plan(budget, width).plan, rank)
+}
+
+fn bills_paid(plan: Plan, lowest_rank: Int) -> List<Bool> {
+  var paid = List<Bool>()
+  for at, request in plan.budget.requests {
+    if request.kind == :bill and request.rank <= lowest_rank {
+      paid.push(plan.answer(at) is :in_full(_))
+    }
+  }
+
+  paid
 }

@@ -1,0 +1,120 @@
+// A slow, plain model of what she can afford. It calls none of the library's logic.
+import random
+import time
+import ./budget { Budget, Household, Payday, Request }
+import ./money { Rate, Tariff }
+import ./samples { bill, budget_of, home, need, payday }
+
+// A small budget in which money is short, ranks tie and fees matter. Requests aren't in any order.
+pub fn small_budget(seed: u64) -> Budget {
+  var rng = random.new(seed), paydays = List<Payday>(), spare = 0
+  for week in 0..1 + rng.below(4) {
+    pay = rng.below(120)
+    keep = rng.below(min(spare + pay, 40) + 1)
+    spare += pay - keep
+    paydays.push(payday(1 + 7 * week, pay, keep))
+  }
+
+  var households = List<Household>()
+  for _ in 0..1 + rng.below(3) {
+    var household = home(flat_fee: rng.below(15), days_to_arrive: u16(rng.below(4)))
+    if rng.below(3) == 0 {
+      household.tariff.rate = Rate { sent: 1 + rng.below(3), received: 1 + rng.below(7) }
+      household.tariff.percent_fee = rng.below(2000)
+    }
+
+    households.push(household)
+  }
+
+  var requests = List<Request>()
+  for _ in 0..2 + rng.below(6) {
+    (amount, due) = (1 + rng.below(50), 1 + rng.below(7 * paydays.size + 3))
+    (rank, household) = (1 + rng.below(3), rng.below(households.size))
+    requests.push(
+      if rng.below(5) < 3 {
+        bill(amount, due, rank, household)
+      } else {
+        need(amount, due, rank, household)
+      }
+    )
+  }
+
+  budget_of(paydays, households, requests)
+}
+
+pub fn transfer_cost(tariff: Tariff, amount: Int) -> Int {
+  sent = (amount * tariff.rate.sent).ceil_div(tariff.rate.received)
+  sent + tariff.flat_fee + (sent * tariff.percent_fee).ceil_div(10_000)
+}
+
+// The most that she can have left after sending these amounts, or none if she can't send them. It
+// tries every payday for every request.
+pub fn most_left_over(budget: Budget, amounts: [Int]) -> Int? { best_after(budget, amounts, []) }
+
+fn best_after(budget: Budget, amounts: [Int], chosen: [Int]) -> Int? {
+  if chosen.size == amounts.size { return left_over(budget, amounts, chosen) }
+  if amounts[chosen.size] == 0 { return best_after(budget, amounts, chosen + [-1]) }
+
+  var results = List<Int>()
+  for on in 0..budget.paydays.size {
+    if not arrives_in_time(budget, chosen.size, on) { continue }
+    if best_after(budget, amounts, chosen + [on]) is some(left) { results.push(left) }
+  }
+
+  results.max()
+}
+
+pub fn arrives_in_time(budget: Budget, request: Int, on: Int) -> Bool {
+  asked = budget.requests[request]
+  time.days_between(budget.paydays[on].date, asked.due)
+    >= budget.households[asked.household].days_to_arrive
+}
+
+fn left_over(budget: Budget, amounts: [Int], chosen: [Int]) -> Int? {
+  var held = 0
+  for on, wages in budget.paydays {
+    held += wages.pay - wages.keep
+    for household, recipient in budget.households {
+      var total = 0
+      for at, request in budget.requests {
+        if chosen[at] == on and request.household == household { total += amounts[at] }
+      }
+
+      if total == 0 { continue }
+      if rounds(recipient.tariff) and passes_over(budget, chosen, household, on) { return none }
+      held -= transfer_cost(recipient.tariff, total)
+    }
+
+    if held < 0 { return none }
+  }
+
+  held
+}
+
+fn rounds(tariff: Tariff) -> Bool { tariff.rate.received > 1 or tariff.percent_fee > 0 }
+
+// Whether a request left earlier, though this transfer is in time for it. NOTES.md rules that out.
+// It could only gain by how cents are rounded, so for other tariffs the model tries it anyway.
+fn passes_over(budget: Budget, chosen: [Int], household: Int, on: Int) -> Bool {
+  for at, request in budget.requests {
+    if request.household == household and 0 <= chosen[at] < on and arrives_in_time(budget, at, on) {
+      return true
+    }
+  }
+
+  false
+}
+
+// The requests' positions: bills first, and then by rank, due date and the order they're listed in.
+pub fn pecking_order(budget: Budget) -> List<Int> {
+  List
+    .filled_by(budget.requests.size, at => Int(at))
+    .sorted_by(
+      at => (
+        budget.requests[at].kind != :bill,
+        budget.requests[at].rank,
+        budget.requests[at].due,
+        at,
+      )
+    )
+}

@@ -1,8 +1,9 @@
 // Decides who gets what. This is the library's way in.
 import ./budget { Budget, Kind }
 import ./plan { Plan }
-import ./scheduler { Scheduler }
+import ./scheduler { Scheduler, amount_of }
 import ./search { Width }
+import ./sharing { keeps_bills }
 
 pub const default_width = 500
 
@@ -15,18 +16,44 @@ pub fn make_plan(budget: Budget, width: Width = default_width) -> Proposal {
   claim identical(result.plan.budget, budget)
 
   var scheduler = Scheduler.new(budget, width)
-  bills = by_priority(budget, :bill)
+  set_aside_for_bills(edit scheduler)
+
+  // No later step takes anything from a bill.
+  spec with_bills = scheduler.plan
+  share_the_rest(edit scheduler)
+  scheduler.cut_fees()
+  prove keeps_bills(scheduler.plan, with_bills)
+
+  Proposal { plan: scheduler.plan, is_exhaustive: scheduler.is_exhaustive }
+}
+
+fn set_aside_for_bills(edit scheduler: Scheduler) {
+  proved require every promise in scheduler.plan.promises { promise is none }
+  claim identical(scheduler.plan.budget, old scheduler.plan.budget)
+
+  bills = by_priority(scheduler.plan.budget, :bill)
   for at, bill in bills {
-    invariant identical(scheduler.plan.budget, budget)
-    invariant every other in 0..budget.requests.size {
+    invariant identical(scheduler.plan.budget, old scheduler.plan.budget)
+    invariant every other in 0..scheduler.plan.promises.size {
       if scheduler.plan.promises[other] is not none { bills[..at].has(other) }
     }
 
     decide_bill(edit scheduler, bill)
   }
+}
 
-  scheduler.cut_fees()
-  Proposal { plan: scheduler.plan, is_exhaustive: scheduler.is_exhaustive }
+fn share_the_rest(edit scheduler: Scheduler) {
+  claim keeps_bills(scheduler.plan, old scheduler.plan)
+
+  budget = copy scheduler.plan.budget
+  needs = by_priority(budget, :flexible)
+  var ranks = needs.map(need => budget.requests[need].rank)
+  ranks.dedup()
+  for rank in ranks {
+    invariant keeps_bills(scheduler.plan, old scheduler.plan)
+
+    sharing.share_among(edit scheduler, needs.filter(need => budget.requests[need].rank == rank))
+  }
 }
 
 // Within a rank, what's due sooner comes first, and then what she listed first.
@@ -56,13 +83,11 @@ fn decide_bill(edit scheduler: Scheduler, bill: Size) {
   claim identical(scheduler.plan.budget, old scheduler.plan.budget)
   claim every other in 0..scheduler.plan.promises.size {
     if other != bill {
-      (scheduler.plan.promises[other] is none) == ((old scheduler.plan.promises)[other] is none)
+      amount_of(scheduler.plan.promises[other]) == amount_of((old scheduler.plan.promises)[other])
     }
   }
 
-  var amounts = scheduler.amounts()
-  amounts[bill] = scheduler.plan.budget.requests[bill].amount
-  _ = scheduler.try_amounts(amounts)
+  _ = scheduler.try_amount(bill, scheduler.plan.budget.requests[bill].amount)
 }
 
 spec fn holds_only_bills_ahead(plan: Plan, bill: Size) -> Bool {

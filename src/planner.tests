@@ -1,7 +1,7 @@
 import ./budget { Household, Payday, Request }
 import ./model
 import ./plan { Answer }
-import ./samples { bill, budget_of, day, home, payday }
+import ./samples { bill, budget_of, day, home, need, payday }
 
 fn answers(paydays: [Payday], households: [Household], requests: [Request]) -> List<Answer> {
   plan = make_plan(budget_of(paydays, households, requests)).plan
@@ -75,6 +75,40 @@ test "a search that's cut short says so" {
   expect proposal.plan.answer(4) == :no_money and not proposal.is_exhaustive
 }
 
+test "bills are set aside first, and flexible needs get the rest by rank" {
+  requests = [
+    need(30, due: 1, rank: 1),
+    need(90, due: 1, rank: 2),
+    bill(40, due: 1, rank: 3),
+    need(9, due: 1, rank: 4),
+  ]
+  expect answers([payday(1, 100)], [home(5)], requests)
+    == [:in_full(day(1)), :in_part(25, day(1)), :in_full(day(1)), :no_money]
+}
+
+test "needs of one rank get the same fraction, after each household's fee" {
+  requests = [need(200, due: 1), need(100, due: 1, household: 1)]
+  expect answers([payday(1, 100)], [home(5), home(5)], requests)
+    == [:in_part(60, day(1)), :in_part(30, day(1))]
+}
+
+test "a cent that can't be split goes to the first in line" {
+  expect answers([payday(1, 11)], [home()], [need(50, due: 1), need(50, due: 1)])
+    == [:in_part(6, day(1)), :in_part(5, day(1))]
+}
+
+test "a need that's due early doesn't hold down the others of its rank" {
+  requests = [need(100, due: 1), need(100, due: 8), need(200, due: 8)]
+  expect answers([payday(1, 10), payday(8, 150)], [home()], requests)
+    == [:in_part(10, day(1)), :in_part(50, day(8)), :in_part(100, day(8))]
+}
+
+test "a part that's worth less than its fee isn't sent, but a small need is met in full" {
+  expect answers([payday(1, 19)], [home(10)], [need(50, due: 1)]) == [:no_money]
+  expect answers([payday(1, 20)], [home(10)], [need(50, due: 1)]) == [:in_part(10, day(1))]
+  expect answers([payday(1, 19)], [home(10)], [need(3, due: 1)]) == [:in_full(day(1))]
+}
+
 fn amounts_sent(plan: Plan) -> List<Int> {
   plan.promises.map(promise => Int(promise?.amount else 0))
 }
@@ -127,4 +161,26 @@ fn bills_paid(plan: Plan, lowest_rank: Int) -> List<Bool> {
   }
 
   paid
+}
+
+test "a flexible need gets all that's left by those ahead of it or beside it" (seed: u64) {
+  for offset in 0..budgets_per_seed {
+    budget = model.small_budget(seed +% offset)
+    sent = amounts_sent(make_plan(budget).plan)
+    for at, request in budget.requests {
+      if request.kind != :flexible or sent[at] == request.amount { continue }
+
+      var more = copy sent
+      for other, rival in budget.requests {
+        if rival.kind == :flexible and rival.rank > request.rank { more[other] = 0 }
+      }
+
+      tariff = budget.households[request.household].tariff
+      least =
+        min((tariff.flat_fee * tariff.rate.received).ceil_div(tariff.rate.sent), request.amount)
+      expect sent[at] == 0 or sent[at] >= least
+      more[at] = max(sent[at] + 1, least)
+      expect model.most_left_over(budget, more) is none
+    }
+  }
 }

@@ -29,6 +29,26 @@ pub fn amount_of(promise: Promise?) -> Amount { promise?.amount else 0 }
 // What the plan now sends for each request.
 pub fn Scheduler.amounts(self) -> List<Amount> { @plan.promises.map(promise => amount_of(promise)) }
 
+// For a request that has been given an amount.
+pub fn Scheduler.last_chance(self, request: Size) -> Size {
+  @last_chances[request] else panic("only a request that can be reached in time has an amount")
+}
+
+// Changes what the plan sends for one request, if there's a way to afford it.
+pub fn Scheduler.try_amount(edit self, request: Size, amount: Amount) -> Bool {
+  require request < @plan.promises.size
+  claim identical(@plan.budget, old @plan.budget)
+  claim every other in 0..@plan.promises.size {
+    if other != request {
+      amount_of(@plan.promises[other]) == amount_of((old @plan.promises)[other])
+    }
+  }
+
+  var amounts = @amounts()
+  amounts[request] = amount
+  @try_amounts(amounts)
+}
+
 // Changes the plan to send these amounts, one for each request, if there's a way to afford them.
 pub fn Scheduler.try_amounts(edit self, amounts: [Amount]) -> Bool {
   require amounts.size == @plan.promises.size
@@ -77,8 +97,8 @@ fn Scheduler.demands(self, amounts: [Amount]) -> List<Demand> {
   var demands = List<Demand>()
   for at, amount in amounts {
     if amount == 0 { continue }
-    last_chance = @last_chances[at] else panic("only a request that can be reached has an amount")
-    demands.push(Demand { household: @plan.budget.requests[at].household, last_chance, amount })
+    household = @plan.budget.requests[at].household
+    demands.push(Demand { household, last_chance: @last_chance(at), amount })
   }
 
   demands

@@ -1,0 +1,112 @@
+// Shares what the bills have left among the flexible needs of one rank.
+import ./budget { Budget, Request }
+import ./money { Amount, PositiveAmount }
+import ./plan { Plan }
+import ./scheduler { Scheduler, amount_of }
+
+// Every need gets the same fraction of what it asked for, as far as the paydays before its due date
+// allow. `needs` are positions of requests, with the ones that are due first at the front.
+pub fn share_among(edit scheduler: Scheduler, needs: [Size]) {
+  proved require are_flexible(scheduler.plan.budget, needs)
+  claim keeps_bills(scheduler.plan, old scheduler.plan)
+
+  // When money is too short to give everyone something worth sending, the first in line get it.
+  var admitted = List<Size>()
+  for need in needs {
+    invariant keeps_bills(scheduler.plan, old scheduler.plan)
+    invariant are_flexible(scheduler.plan.budget, admitted)
+
+    least = least_worth_sending(scheduler.plan.budget, scheduler.plan.budget.requests[need])
+    if scheduler.try_amount(need, least) { admitted.push(need) }
+  }
+
+  raise_together(edit scheduler, admitted)
+
+  // What can't be split evenly also goes to the first in line.
+  for need in admitted {
+    invariant keeps_bills(scheduler.plan, old scheduler.plan)
+
+    asked = scheduler.plan.budget.requests[need].amount
+    _ = raise(edit scheduler, [need], from: amount_of(scheduler.plan.promises[need]), top: asked)
+  }
+}
+
+fn raise_together(edit scheduler: Scheduler, needs: [Size]) {
+  proved require are_flexible(scheduler.plan.budget, needs)
+  claim keeps_bills(scheduler.plan, old scheduler.plan)
+
+  top = needs.map(need => scheduler.plan.budget.requests[need].amount).max() else return
+  var rising = copy needs, level: Amount = 0
+  while rising.map(need => scheduler.last_chance(need)).min() is some(soonest) {
+    invariant keeps_bills(scheduler.plan, old scheduler.plan)
+    invariant are_flexible(scheduler.plan.budget, rising)
+
+    level = raise(edit scheduler, rising, level, top)
+
+    // The money has run out for the needs that must leave soonest. The others may still draw on
+    // later paydays.
+    rising.retain(need => scheduler.last_chance(need) > soonest)
+  }
+}
+
+// A part of a need isn't sent if it's worth less than the flat fee for a transfer.
+fn least_worth_sending(budget: Budget, need: Request) -> PositiveAmount {
+  tariff = budget.households[need.household].tariff
+  fee_at_home = tariff.flat_fee.mul_div(tariff.rate.received, tariff.rate.sent, :ceiling)
+    else return need.amount
+  min(max(fee_at_home, 1), need.amount)
+}
+
+// Raises the needs to the highest level that she can afford, and returns it. At a level, each gets
+// `level / top` of what it asked for.
+fn raise(edit scheduler: Scheduler, needs: [Size], from: Amount, top: PositiveAmount) -> Amount {
+  proved require are_flexible(scheduler.plan.budget, needs)
+  claim keeps_bills(scheduler.plan, old scheduler.plan)
+
+  // Usually there's enough for everything or for nothing more.
+  if from >= top or try_level(edit scheduler, needs, top, top) { return top }
+  if not try_level(edit scheduler, needs, from + 1, top) { return from }
+
+  var affordable: Amount = from + 1, too_high: Amount = top
+  while too_high - affordable > 1 {
+    invariant keeps_bills(scheduler.plan, old scheduler.plan)
+
+    middle = affordable + (too_high - affordable) / 2
+    if try_level(edit scheduler, needs, middle, top) {
+      affordable = middle
+    } else {
+      too_high = middle
+    }
+  }
+
+  affordable
+}
+
+fn try_level(edit scheduler: Scheduler, needs: [Size], level: Amount, top: PositiveAmount) -> Bool {
+  proved require are_flexible(scheduler.plan.budget, needs)
+  claim keeps_bills(scheduler.plan, old scheduler.plan)
+
+  var amounts = scheduler.amounts()
+  for need in needs {
+    share = scheduler.plan.budget.requests[need].amount.mul_div(level, top, :floor)
+      else panic("a share is at most the whole")
+    amounts[need] = max(amounts[need], share)
+  }
+
+  scheduler.try_amounts(amounts)
+}
+
+pub spec fn are_flexible(budget: Budget, needs: [Size]) -> Bool {
+  every need in needs {
+    need < budget.requests.size and budget.requests[need].kind == :flexible
+  }
+}
+
+// Every bill is funded now just as it was before.
+pub spec fn keeps_bills(now: Plan, before: Plan) -> Bool {
+  identical(now.budget, before.budget) and every at in 0..now.budget.requests.size {
+    if now.budget.requests[at].kind == :bill {
+      amount_of(now.promises[at]) == amount_of(before.promises[at])
+    }
+  }
+}

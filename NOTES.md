@@ -33,3 +33,5 @@
 - A budget is refused if her wages so far don't cover her own costs on some payday.
 - An amount, her whole income and all that one household asks for are each at most 10^15 of the
   currency's smallest unit.
+- A later date is offered only for all that a request still lacks, priced as a transfer of its own.
+  Bills have first call on the leftovers, and then flexible needs, each by rank.

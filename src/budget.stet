@@ -113,3 +113,22 @@ pub fn Budget.spending_limits(self) -> List<Int> {
 
   limits
 }
+
+// The positions of the requests of one kind, highest rank first. Within a rank, what's due sooner
+// comes first, and then what she listed first.
+pub fn Budget.by_priority(self, kind: Kind) -> List<Size> {
+  claim every at in result { at < @requests.size and @requests[at].kind == kind }
+
+  claim every later in 0..result.size {
+    every earlier in 0..later {
+      @requests[result[earlier]].rank <= @requests[result[later]].rank
+    }
+  }
+
+  var positions = List<Size>()
+  for at, request in @requests {
+    if request.kind == kind { positions.push(at) }
+  }
+
+  positions.sorted_by(at => (@requests[at].rank, @requests[at].due.day_number()))
+}

@@ -1,5 +1,5 @@
 // Decides who gets what. This is the library's way in.
-import ./budget { Budget, Kind }
+import ./budget { Budget }
 import ./plan { Plan }
 import ./scheduler { Scheduler, amount_of }
 import ./search { Width }
@@ -31,7 +31,7 @@ fn set_aside_for_bills(edit scheduler: Scheduler) {
   proved require every promise in scheduler.plan.promises { promise is none }
   claim identical(scheduler.plan.budget, old scheduler.plan.budget)
 
-  bills = by_priority(scheduler.plan.budget, :bill)
+  bills = scheduler.plan.budget.by_priority(:bill)
   for at, bill in bills {
     invariant identical(scheduler.plan.budget, old scheduler.plan.budget)
     invariant every other in 0..scheduler.plan.promises.size {
@@ -46,7 +46,7 @@ fn share_the_rest(edit scheduler: Scheduler) {
   claim keeps_bills(scheduler.plan, old scheduler.plan)
 
   budget = copy scheduler.plan.budget
-  needs = by_priority(budget, :flexible)
+  needs = budget.by_priority(:flexible)
   var ranks = needs.map(need => budget.requests[need].rank)
   ranks.dedup()
   for rank in ranks {
@@ -54,26 +54,6 @@ fn share_the_rest(edit scheduler: Scheduler) {
 
     sharing.share_among(edit scheduler, needs.filter(need => budget.requests[need].rank == rank))
   }
-}
-
-// Within a rank, what's due sooner comes first, and then what she listed first.
-fn by_priority(budget: Budget, kind: Kind) -> List<Size> {
-  claim every at in result {
-    at < budget.requests.size and budget.requests[at].kind == kind
-  }
-
-  claim every later in 0..result.size {
-    every earlier in 0..later {
-      budget.requests[result[earlier]].rank <= budget.requests[result[later]].rank
-    }
-  }
-
-  var positions = List<Size>()
-  for at, request in budget.requests {
-    if request.kind == kind { positions.push(at) }
-  }
-
-  positions.sorted_by(at => (budget.requests[at].rank, budget.requests[at].due.day_number()))
 }
 
 // Funds the bill if it can be paid along with those that are already funded.

@@ -1,0 +1,41 @@
+import ./budget { Payday, Request }
+import ./planner
+import ./samples { bill, budget_of, day, home, need, payday }
+
+fn weekly() -> List<Payday> {
+  [payday(1, 50), payday(8, 50), payday(15, 50), payday(22, 50)]
+}
+
+// Each offer's request, amount and date. A transfer costs 5 and takes 2 days.
+fn offered(paydays: [Payday], requests: [Request]) -> List<(Int, Int, Date)> {
+  plan = planner.make_plan(budget_of(paydays, [home(5, days_to_arrive: 2)], requests)).plan
+  late_offers(plan).map(offer => (Int(offer.request), Int(offer.amount), offer.arrives))
+}
+
+test "an unmet bill is offered the first date that covers it and its fee" {
+  expect offered(weekly(), [bill(95, due: 3)]) == [(0, 95, day(10))]
+  expect offered(weekly(), [bill(96, due: 3)]) == [(0, 96, day(17))]
+  expect offered(weekly(), [bill(196, due: 3)]) == []
+}
+
+test "a bill that's already overdue is offered the first payday" {
+  expect offered(weekly(), [bill(10, due: -30)]) == [(0, 10, day(3))]
+}
+
+test "a need is offered what it still lacks, and one that's met has no offer" {
+  expect offered(weekly(), [need(80, due: 3), need(10, due: 30)]) == [(0, 35, day(10))]
+}
+
+test "the same leftovers aren't offered twice, and the higher rank has them first" {
+  expect offered(weekly(), [bill(90, due: 3, rank: 2), bill(90, due: 3, rank: 1)])
+    == [(1, 90, day(10)), (0, 90, day(24))]
+}
+
+test "money that's held for a later bill isn't offered" {
+  expect offered(weekly(), [bill(60, due: 3), bill(120, due: 17, rank: 2)]) == [(0, 60, day(24))]
+}
+
+test "no date is offered past the end of the calendar" {
+  last = Payday { date: Date { year: 9999, month: 12, day: 31 }, pay: 50, keep: 0 }
+  expect offered([last], [bill(10, due: 3)]) == []
+}

@@ -35,3 +35,5 @@
   currency's smallest unit.
 - A later date is offered only for all that a request still lacks, priced as a transfer of its own.
   Bills have first call on the leftovers, and then flexible needs, each by rank.
+- In a file, a household's name matches whatever its case and the spaces around it. An amount with
+  more decimals than its currency has is refused, and so is a field that isn't known.

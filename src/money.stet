@@ -12,6 +12,18 @@ pub type Decimals = Int where 0 <= it <= 3
 
 pub data Currency { code: Text, decimals: Decimals = 2 }
 
+// The currency with this ISO 4217 code. One that isn't listed here has two decimals.
+pub fn Currency.iso(code: Str) -> Currency {
+  decimals = match code {
+    "BIF" | "CLP" | "DJF" | "GNF" | "ISK" | "JPY" | "KMF" | "KRW" => 0
+    "PYG" | "RWF" | "UGX" | "VND" | "VUV" | "XAF" | "XOF" | "XPF" => 0
+    "BHD" | "IQD" | "JOD" | "KWD" | "LYD" | "OMR" | "TND" => 3
+    else => 2
+  }
+
+  Currency { code, decimals }
+}
+
 // Writes an amount as people do, such as 1,234.50.
 pub fn Currency.digits(self, amount: Amount) -> Text {
   unit = 10.pow(@decimals)

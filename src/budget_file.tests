@@ -1,0 +1,76 @@
+import ./money { Price }
+import ./samples { day, payday }
+
+const sample = """
+  \{
+    "currency": "KWD",
+    "rates": \{"VND": 82000.5},
+    "paydays": [
+      \{"date": "2027-01-15", "pay": 200, "keep": 80},
+      \{"date": "2027-01-01", "pay": 150.125, "keep": 70},
+      \{"date": "2027-01-15", "pay": 30, "keep": 1}
+    ],
+    "households": [
+      \{"name": "Mẹ", "currency": "VND", "flat_fee": 1.25, "percent_fee": 0.5, "days_to_arrive": 2},
+      \{"name": "Lan", "currency": "KWD"}
+    ],
+    "requests": [
+      \{"name": "Roof", "household": "mẹ ", "kind": "flexible", "rank": 2, "amount": 8200050, "due": "2027-01-20"}
+    ]
+  }
+  """
+
+test "paydays are sorted, and those on one date are added up" {
+  expect read(sample).paydays
+    == [payday(1, 150_125, keep: 70_000), payday(15, 230_000, keep: 81_000)]
+}
+
+test "a request finds its household whatever the case of its name" {
+  expect read(sample).requests == [
+    Request {
+      name: "Roof",
+      household: 0,
+      kind: :flexible,
+      rank: 2,
+      amount: 8_200_050,
+      due: day(20),
+    },
+  ]
+}
+
+test "a rate allows for each currency's decimals, and her own currency needs none" {
+  households = read(sample).households
+  expect households[0].tariff.price(8_200_050) == Price { sent: 100_000, fee: 1_750 }
+  expect households[0].days_to_arrive == 2
+  expect households[1].tariff.price(1_234) == Price { sent: 1_234, fee: 0 }
+}
+
+// The message for the sample with one thing changed.
+fn refusal(right: Str, wrong: Str) -> Text {
+  _ = read(sample.replace(right, wrong)) catch e { return e.message }
+  "accepted"
+}
+
+test "a mistake is refused, and the message says where it is" {
+  expect refusal(`"VND": `, `"PHP": `) == `the household "Mẹ" needs a rate for VND`
+  expect refusal(`"VND": `, `"KWD": `) == "wages are in KWD, so its rate can only be 1"
+  expect refusal(`"Lan"`, `"MẸ"`) == `two households are named "MẸ"`
+  expect refusal(`"mẹ "`, `"Ba"`) == `the request "Roof" is for "Ba", which isn't a household`
+  expect refusal("8200050", "0.5") == `the request "Roof" has 0.5, but VND has 0 decimals`
+  expect refusal("8200050", "2e15") == `the request "Roof" has an amount that's too large`
+  expect refusal(`"pay": 30`, `"pay": 1e12`)
+    == "the payday on 2027-01-15 has an amount that's too large"
+  expect refusal("150.125", "1e12") == "the paydays add up to an amount that's too large"
+  expect refusal("150.125", "69.5")
+    == "on 2027-01-01, your pay so far is 0.500 KWD short of what you keep for yourself"
+}
+
+test "a field that's missing, misspelled or out of range is named" {
+  expect refusal(`, "keep": 70`, "").contains("keep")
+  expect refusal("flat_fee", "flat_fees").contains("flat_fees")
+  expect refusal("8200050", each("0", "-1")).contains("requests[0].amount")
+  expect refusal("82000.5", "0").contains("rates")
+  expect refusal(`"rank": 2`, `"rank": 0`).contains("requests[0].rank")
+  expect refusal("2027-01-20", "2027-02-30").contains("requests[0].due")
+  expect refusal(`"currency": "VND"`, `"currency": "vnd"`).contains("three capital letters")
+}

@@ -1,0 +1,66 @@
+// These tests run the real main on a simulated machine.
+import server/scenarios { CommandResult, run_command }
+
+const family: Str = embed "../examples/family.json"
+const family_plan: Str = embed "../examples/family.txt"
+
+fn with_tool(scene: fn()) {
+  scenarios.run(main, autostart: false, files: [("family.json", family)], scene)
+}
+
+test "the example is planned from a file or from standard input" with scenarios {
+  with_tool(() => {
+    expect run_command("family.json") == CommandResult { stdout: family_plan }
+    expect run_command("", input: family) == CommandResult { stdout: family_plan }
+  })
+}
+
+test "a bad budget exits with 1, and a bad command line with 2" with scenarios {
+  with_tool(() => {
+    expect run_command("", input: family.replace("1100", "2000")) == CommandResult {
+      exit_code: 1,
+      stderr: "sendhome: on 2027-01-29, your pay so far is 100.00 USD short of what you keep for yourself\n",
+    }
+
+    expect run_command("nope")
+      == CommandResult { exit_code: 2, stderr: "sendhome: \"nope\": no such file or folder\n" }
+    expect run_command("family.json --width 0").exit_code == 2
+  })
+}
+
+test "a search that's cut short is mentioned" with scenarios {
+  with_tool(() => {
+    expect run_command("family.json --width 1").stdout.ends_with("\n{cut_short_note}\n")
+  })
+}
+
+fn report_for(source: [u8]) -> Text {
+  report.text(planner.make_plan(budget_file.read(source)).plan)
+}
+
+test "a request that no payday can reach says so" {
+  expect report_for(family.replace("2027-01-20", "2027-01-16"))
+    .contains("Medicine, 6,000.00 PHP by 2027-01-16: UNMET, no payday is soon enough\n")
+}
+
+test "a name can't forge a line of the plan" {
+  expect not report_for(family.replace(each("Roof", "Rosa"), `x\nSend 900`)).contains("\nSend 900")
+}
+
+test "a damaged budget is planned or refused, and never panics" (position: u16, new_byte: u8?) {
+  var source = copy family.bytes
+  at = Int(position) % source.size
+  if new_byte is some(byte) { source[at] = byte } else { source.truncate(at) }
+  _ = report_for(source) catch budget_file.Invalid(_) { return }
+}
+
+test "the most extreme figures are planned, and never panic" {
+  source = family
+    .replace("56.25", each("0.0000000001", "56.25", "900000000"))
+    .replace("1400", each("1100", "2500000000000"))
+    .replace("60000", each("0.01", "9999999989000"))
+    .replace("4.99", each("0", "4.99", "10000000000000"))
+    .replace(`"percent_fee": 1`, each(`"percent_fee": 0`, `"percent_fee": 100`))
+    .replace(each("2027-02-20", "2027-02-26"), "9999-12-31")
+  expect report_for(source).contains("Income")
+}

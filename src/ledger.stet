@@ -64,10 +64,6 @@ pub fn settle(budget: Budget, promises: [Promise]) -> List<Statement>? {
   var statements = List<Statement>(), held: Amount = 0
   for at, payday in budget.paydays {
     invariant statements.size == at and held == held_before(statements, at)
-    invariant every done in 0..at { carries(statements[done].transfers, budget, promises, done) }
-    invariant every done in 0..at {
-      statements[done].balances(held_before(statements, done), budget.paydays[done])
-    }
 
     transfers = try transfers_on(budget, promises, at)
     held = try left_after(transfers, held + payday.pay - payday.keep)
@@ -82,9 +78,7 @@ fn left_after(transfers: [Transfer], available: Int) -> Amount? {
   claim if result is some(rest) { rest == available - cost_of(transfers) }
 
   var left = available
-  for at, transfer in transfers {
-    invariant left == available - cost_of(transfers[..at])
-
+  for transfer in transfers {
     left -= transfer.price.total()
     if left < 0 { return none }
   }

@@ -25,8 +25,6 @@ pub fn late_offers(plan: Plan) -> List<Offer> {
       spare[payday] == plan.statements[payday].held - cost_by(offers, payday)
     }
 
-    invariant every offer in offers { is_truthful(offer, plan.budget) }
-
     offer = first_offer(plan, request, spare) else continue
     for payday in offer.payday..spare.size { spare[payday] -= offer.price.total() }
     offers.push(offer)

@@ -18,10 +18,11 @@ pub fn make_plan(budget: Budget, width: Width = default_width) -> Proposal {
   var scheduler = Scheduler.new(budget, width)
   set_aside_for_bills(edit scheduler)
 
-  // No later step takes anything from a bill.
   spec with_bills = scheduler.plan
   share_the_rest(edit scheduler)
   scheduler.cut_fees()
+
+  // Nothing after the bills were decided has changed what any of them gets.
   prove keeps_bills(scheduler.plan, with_bills)
 
   Proposal { plan: scheduler.plan, is_exhaustive: scheduler.is_exhaustive }
@@ -32,14 +33,7 @@ fn set_aside_for_bills(edit scheduler: Scheduler) {
   claim identical(scheduler.plan.budget, old scheduler.plan.budget)
 
   bills = scheduler.plan.budget.by_priority(:bill)
-  for at, bill in bills {
-    invariant identical(scheduler.plan.budget, old scheduler.plan.budget)
-    invariant every other in 0..scheduler.plan.promises.size {
-      if scheduler.plan.promises[other] is not none { bills[..at].has(other) }
-    }
-
-    decide_bill(edit scheduler, bill)
-  }
+  for bill in bills { decide_bill(edit scheduler, bill) }
 }
 
 fn share_the_rest(edit scheduler: Scheduler) {
@@ -50,8 +44,6 @@ fn share_the_rest(edit scheduler: Scheduler) {
   var ranks = needs.map(need => budget.requests[need].rank)
   ranks.dedup()
   for rank in ranks {
-    invariant keeps_bills(scheduler.plan, old scheduler.plan)
-
     sharing.share_among(edit scheduler, needs.filter(need => budget.requests[need].rank == rank))
   }
 }

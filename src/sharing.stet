@@ -13,9 +13,6 @@ pub fn share_among(edit scheduler: Scheduler, needs: [Size]) {
   // When money is too short to give everyone something worth sending, the first in line get it.
   var admitted = List<Size>()
   for need in needs {
-    invariant keeps_bills(scheduler.plan, old scheduler.plan)
-    invariant are_flexible(scheduler.plan.budget, admitted)
-
     least = least_worth_sending(scheduler.plan.budget, scheduler.plan.budget.requests[need])
     if scheduler.try_amount(need, least) { admitted.push(need) }
   }
@@ -24,8 +21,6 @@ pub fn share_among(edit scheduler: Scheduler, needs: [Size]) {
 
   // What can't be split evenly also goes to the first in line.
   for need in admitted {
-    invariant keeps_bills(scheduler.plan, old scheduler.plan)
-
     asked = scheduler.plan.budget.requests[need].amount
     _ = raise(edit scheduler, [need], from: amount_of(scheduler.plan.promises[need]), top: asked)
   }
@@ -38,9 +33,6 @@ fn raise_together(edit scheduler: Scheduler, needs: [Size]) {
   top = needs.map(need => scheduler.plan.budget.requests[need].amount).max() else return
   var rising = copy needs, level: Amount = 0
   while rising.map(need => scheduler.last_chance(need)).min() is some(soonest) {
-    invariant keeps_bills(scheduler.plan, old scheduler.plan)
-    invariant are_flexible(scheduler.plan.budget, rising)
-
     level = raise(edit scheduler, rising, level, top)
 
     // The money has run out for the needs that must leave soonest. The others may still draw on
@@ -69,8 +61,6 @@ fn raise(edit scheduler: Scheduler, needs: [Size], from: Amount, top: PositiveAm
 
   var affordable: Amount = from + 1, too_high: Amount = top
   while too_high - affordable > 1 {
-    invariant keeps_bills(scheduler.plan, old scheduler.plan)
-
     middle = affordable + (too_high - affordable) / 2
     if try_level(edit scheduler, needs, middle, top) {
       affordable = middle

@@ -74,3 +74,28 @@ test "a field that's missing, misspelled or out of range is named" {
   expect refusal("2027-01-20", "2027-02-30").contains("requests[0].due")
   expect refusal(`"currency": "VND"`, `"currency": "vnd"`).contains("three capital letters")
 }
+
+// A currency's code, and how many of its smallest unit make 1.
+const currencies: List<(Text, Int)> = [("JPY", 1), ("VND", 1), ("USD", 100), ("KWD", 1000)]
+
+test "every figure is read in its own currency, for each mix of decimals" {
+  ((hers, her_unit), (theirs, their_unit)) = (each(currencies), each(currencies))
+  if hers == theirs { return }
+  budget = read("""
+    \{
+      "currency": "{hers}",
+      "rates": \{"{theirs}": 2.5},
+      "paydays": [\{"date": "2027-01-01", "pay": 900, "keep": 300}],
+      "households": [\{"name": "Lan", "currency": "{theirs}", "flat_fee": 7, "percent_fee": 2.5}],
+      "requests": [
+        \{"name": "Rent", "household": "Lan", "kind": "bill", "rank": 1, "amount": 1000, "due": "2027-01-20"}
+      ]
+    }
+    """)
+
+  expect budget.currency.code == hers and budget.households[0].currency.code == theirs
+  expect budget.paydays == [payday(1, 900 * her_unit, keep: 300 * her_unit)]
+  expect budget.requests[0].amount == 1000 * their_unit
+  expect budget.households[0].tariff.price(1000 * their_unit)
+    == Price { sent: 400 * her_unit, fee: 17 * her_unit }
+}

@@ -3,6 +3,8 @@ import server/scenarios { CommandResult, run_command }
 
 const family: Str = embed "../examples/family.json"
 const family_plan: Str = embed "../examples/family.txt"
+const dong: Str = embed "../examples/dong.json"
+const dong_plan: Str = embed "../examples/dong.txt"
 
 fn with_tool(scene: fn()) {
   scenarios.run(main, autostart: false, files: [("family.json", family)], scene)
@@ -12,6 +14,13 @@ test "the example is planned from a file or from standard input" with scenarios 
   with_tool(() => {
     expect run_command("family.json") == CommandResult { stdout: family_plan }
     expect run_command("", input: family) == CommandResult { stdout: family_plan }
+  })
+}
+
+// The figures were checked by hand. At 25,000 to the dollar, 5,000,000 dong cost 200.00.
+test "wages in dollars are sent to households in dong and in dinars" with scenarios {
+  with_tool(() => {
+    expect run_command("", input: dong) == CommandResult { stdout: dong_plan }
   })
 }
 

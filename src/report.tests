@@ -1,0 +1,188 @@
+// She acts on the printed plan. So these tests read it back as she would, and expect to get the
+// plan that was proved. Nothing here uses the library's own formatting.
+import time { Date }
+import ./budget { Budget, Household, Request }
+import ./ledger { Statement }
+import ./model
+import ./plan { Answer, Totals }
+import ./planner
+
+// The lines that haven't been read yet.
+type Page { lines: List<Text> }
+
+// Takes the next line if it fits the pattern, and returns what stands for each `#`.
+fn Page.next_if(edit self, pattern: Str) -> List<Text>? {
+  pieces = pattern.split('#').list()
+  var rest: Text = try (try @lines.first()).strip_prefix(pieces[0]), fields = List<Text>()
+  for piece in pieces[1..] {
+    (field, after) = if piece.is_empty() { (rest[..], some("")) } else { rest.cut_text(piece) }
+    fields.push(field)
+    rest = try after
+  }
+
+  if not rest.is_empty() { return none }
+  @lines.remove(0)
+  fields
+}
+
+fn Page.next(edit self, pattern: Str) -> List<Text> {
+  @next_if(pattern) else panic("expected \"{pattern}\" at {@lines}")
+}
+
+// A figure in the currency's smallest unit. It has to have just as many decimals as the currency.
+fn units(figure: Str, currency: Currency) -> Int {
+  (whole, fraction) = figure.trim().cut('.')
+  expect (fraction else "").size == currency.decimals
+  (whole.replace(",", "") + (fraction else "")).to_int() else panic("{figure} isn't a number")
+}
+
+fn date(text: Str) -> Date { Date.parse(text) else panic("{text} isn't a date") }
+
+fn price(sent: Str, fee: Str, wages: Currency) -> Price {
+  Price { sent: units(sent, wages), fee: units(fee, wages) }
+}
+
+// What she's told to do, and on which payday she's told to send each request's money.
+data Instructions { statements: List<Statement>, paydays: List<Int?> }
+
+fn Page.instructions(edit self, budget: Budget) -> Instructions {
+  wages = budget.currency
+  var statements = List<Statement>(), paydays = List<Int?>.filled(budget.requests.size, none)
+  _ = @next("WHAT TO SEND ({wages.code})")
+  for on, payday in budget.paydays {
+    figures = @next("{payday.date}: paid #, keep #")
+    expect figures.map(figure => units(figure, wages)) == [Int(payday.pay), Int(payday.keep)]
+
+    var transfers = List<Transfer>()
+    while @next_if("  Send # + # fee to #: # # for #")
+        is some([sent, fee, name, amount, code, purposes]) {
+      household =
+        budget.households.find_where(home => home.name == name) else panic("who is {name}?")
+      currency = budget.households[household].currency
+      expect code == currency.code
+      transfers.push(Transfer {
+        household,
+        delivers: units(amount, currency),
+        price: price(sent, fee, wages),
+      })
+
+      for purpose in purposes.split_text(", ") {
+        at = budget.requests.find_where(request => request.name == purpose)
+          else panic("what is {purpose}?")
+        expect budget.requests[at].household == household and paydays[at] is none
+        paydays[at] = on
+      }
+    }
+
+    statements.push(Statement { transfers, held: units(@next("  Hold #")[0], wages) })
+  }
+
+  Instructions { statements, paydays }
+}
+
+// What she's told to say about one request.
+data Told { answer: Answer, offer: Offer? }
+
+fn Page.told(edit self, budget: Budget) -> Map<Int, Told> {
+  var told = Map<Int, Told>()
+  _ = @next("WHAT TO TELL THEM")
+  for position, household in budget.households {
+    if budget.requests.any(request => request.household == position) { _ = @next(household.name) }
+    for at, request in budget.requests {
+      if request.household != position { continue }
+      answer = @answer(request, household.currency)
+      told[at] = Told { answer, offer: @offer(budget, at, household.currency) }
+    }
+  }
+
+  told
+}
+
+fn Page.answer(edit self, request: Request, currency: Currency) -> Answer {
+  start = "  {request.name}, # {currency.code} by {request.due}:"
+  (fields, answer) = if @next_if("{start} all of it arrives on #") is some(fields) {
+    (fields, Answer.in_full(date(fields[1])))
+  } else if @next_if("{start} PART, # {currency.code} arrives on #") is some(fields) {
+    (fields, Answer.in_part(units(fields[1], currency), date(fields[2])))
+  } else if @next_if("{start} UNMET, no payday is soon enough") is some(fields) {
+    (fields, Answer.too_soon)
+  } else {
+    (@next("{start} UNMET, there isn't enough by then"), Answer.no_money)
+  }
+
+  expect units(fields[0], currency) == request.amount
+  answer
+}
+
+fn Page.offer(edit self, budget: Budget, request: Int, currency: Currency) -> Offer? {
+  [amount, arrives, sent, fee, leaves] = try @next_if(
+    "    If it can wait, # {currency.code} could arrive on # (send # + # fee on #)"
+  ) else panic("the pattern has five fields")
+  Offer {
+    request,
+    amount: units(amount, currency),
+    payday: budget.paydays.find_where(payday => payday.date == date(leaves))
+      else panic("{leaves} is no payday"),
+    arrives: date(arrives),
+    price: price(sent, fee, budget.currency),
+  }
+}
+
+fn Page.totals(edit self, wages: Currency) -> Totals {
+  _ = @next("WHERE IT ALL GOES ({wages.code})")
+  Totals {
+    kept: units(@next("Kept for yourself #")[0], wages),
+    sent: units(@next("Sent #")[0], wages),
+    fees: units(@next("Fees #")[0], wages),
+    left_over: units(@next("Left over #")[0], wages),
+    income: units(@next("Income #")[0], wages),
+  }
+}
+
+fn expect_to_read_back(plan: Plan) {
+  var page = Page {
+    lines: text(plan).lines().filter(line => not line.is_empty()).map(line => Text(line)),
+  }
+
+  instructions = page.instructions(plan.budget)
+  expect instructions.statements == plan.statements
+
+  (told, late) = (page.told(plan.budget), offers.late_offers(plan))
+  for at, promise in plan.promises {
+    expect instructions.paydays[at] == promise?.payday
+    expect told[at].answer == plan.answer(at)
+    expect told[at].offer == late.filter(offer => offer.request == at).first()
+  }
+
+  expect page.totals(plan.budget.currency) == plan.totals()
+  expect page.lines.is_empty()
+}
+
+// Gives everything a name of its own, and each household other decimals than the one before it.
+fn with_names(budget: Budget, decimals: Int) -> Budget {
+  households = List.filled_by(budget.households.size, at => Household {
+    ..budget.households[at],
+    name: "Home {at}",
+    currency: Currency { code: "HH{at}", decimals: (decimals + 1 + at) % 4 },
+  })
+
+  requests = List.filled_by(budget.requests.size, at => Request {
+    ..budget.requests[at],
+    name: "Request {at}",
+  })
+
+  Budget.new(Currency { code: "WAG", decimals }, budget.paydays, households, requests)
+}
+
+test "the printed plan reads back as the plan, whatever decimals the currencies have" (seed: u64) {
+  for decimals in 0..=3 {
+    budget = with_names(model.small_budget(seed +% u64(decimals)), decimals)
+    expect_to_read_back(planner.make_plan(budget).plan)
+  }
+}
+
+test "any amount reads back as it was written" (amount: u64, decimals: u8) {
+  currency = Currency { code: "WAG", decimals: decimals % 4 }
+  written = Int(amount % 1_000_000_000_000_001)
+  expect units(currency.digits(written), currency) == written
+}

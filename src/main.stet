@@ -17,6 +17,14 @@ data Options {
 Options is cli.Cli { file as "FILE", width as "--width N" }
 
 fn main() -> u8 {
+  // What's printed is the plan's report, and the warning if the search was cut short.
+  claim before io.write_stdout(output) {
+    last planner.make_plan returned made
+      and last report.text(shown) returned body
+      and identical(shown, made.plan)
+      and output == if made.is_exhaustive { body.bytes } else { "{body}\n{cut_short_note}\n".bytes }
+  }
+
   options = cli.read<Options>("sendhome") catch e { return cli.report(e) }
   source = io.reader_or_stdin(options.file?.path()).read_all() catch e {
     return io.report(2, "sendhome: {e}")

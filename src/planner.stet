@@ -1,7 +1,7 @@
 // Decides who gets what. This is the library's way in.
 import ./budget { Budget }
 import ./plan { Plan }
-import ./scheduler { Scheduler, amount_of }
+import ./scheduler { Scheduler, amount_of, no_search_gave_up }
 import ./search { Width }
 import ./sharing { keeps_bills }
 
@@ -14,6 +14,13 @@ pub data Proposal { plan: Plan, is_exhaustive: Bool }
 // `width` is how many ways of combining transfers are kept in view at once.
 pub fn make_plan(budget: Budget, width: Width = default_width) -> Proposal {
   claim identical(result.plan.budget, budget)
+
+  // She's told if any search gave up without trying everything, or if the last one, which settles
+  // the fees, was cut short at all.
+  claim if result.is_exhaustive { no_search_gave_up() }
+  claim if result.is_exhaustive {
+    last search.cheapest_timetable returned finding and finding.is_exhaustive
+  }
 
   var scheduler = Scheduler.new(budget, width)
   set_aside_for_bills(edit scheduler)
@@ -31,6 +38,7 @@ pub fn make_plan(budget: Budget, width: Width = default_width) -> Proposal {
 fn set_aside_for_bills(edit scheduler: Scheduler) {
   proved require every promise in scheduler.plan.promises { promise is none }
   claim identical(scheduler.plan.budget, old scheduler.plan.budget)
+  claim scheduler.owns_up(old scheduler)
 
   bills = scheduler.plan.budget.by_priority(:bill)
   for bill in bills { decide_bill(edit scheduler, bill) }
@@ -38,6 +46,7 @@ fn set_aside_for_bills(edit scheduler: Scheduler) {
 
 fn share_the_rest(edit scheduler: Scheduler) {
   claim keeps_bills(scheduler.plan, old scheduler.plan)
+  claim scheduler.owns_up(old scheduler)
 
   budget = copy scheduler.plan.budget
   needs = budget.by_priority(:flexible)

@@ -75,6 +75,21 @@ test "a search that's cut short says so" {
   expect proposal.plan.answer(4) == :no_money and not proposal.is_exhaustive
 }
 
+// Only with the last bill is there a choice of transfers, so the final search for fees isn't cut
+// short.
+test "a bill that's refused by a search that was cut short comes with the warning" {
+  (paydays, homes) = ([payday(1, 40), payday(8, 10), payday(15, 25)], [home(1), home(10)])
+  ahead: List<Request> = [
+    bill(10, due: 1),
+    bill(10, due: 8, household: 1),
+    bill(30, due: 15, household: 1),
+  ]
+  expect make_plan(budget_of(paydays, homes, ahead), width: 1).is_exhaustive
+
+  proposal = make_plan(budget_of(paydays, homes, ahead + [bill(10, due: 8, rank: 2)]), width: 1)
+  expect proposal.plan.answer(3) == :no_money and not proposal.is_exhaustive
+}
+
 test "bills are set aside first, and flexible needs get the rest by rank" {
   requests = [
     need(30, due: 1, rank: 1),

@@ -12,6 +12,19 @@ pub type Scheduler {
   last_chances: List<Size?>,                // `Budget.last_chance` for each request
   width: Width,
 }
+  claim every pub method { @owns_up(old self) }
+
+// Each search so far has either found a timetable or tried them all.
+pub spec fn no_search_gave_up() -> Bool {
+  every search.cheapest_timetable returned finding {
+    finding.timetable is not none or finding.is_exhaustive
+  }
+}
+
+// A search that gives up clears `is_exhaustive`, and nothing sets it again.
+pub spec fn Scheduler.owns_up(self, before: Scheduler) -> Bool {
+  if @is_exhaustive { before.is_exhaustive and no_search_gave_up() } else { true }
+}
 
 pub fn Scheduler.new(budget: Budget, width: Width) -> Scheduler {
   claim identical(result.plan.budget, budget)
@@ -79,6 +92,10 @@ pub fn Scheduler.cut_fees(edit self) {
   claim identical(@plan.budget, old @plan.budget)
   claim every at in 0..@plan.promises.size {
     amount_of(@plan.promises[at]) == amount_of((old @plan.promises)[at])
+  }
+
+  claim if @is_exhaustive {
+    last search.cheapest_timetable returned finding and finding.is_exhaustive
   }
 
   amounts = @amounts()

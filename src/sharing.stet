@@ -9,6 +9,7 @@ import ./scheduler { Scheduler, amount_of }
 pub fn share_among(edit scheduler: Scheduler, needs: [Size]) {
   proved require are_flexible(scheduler.plan.budget, needs)
   claim keeps_bills(scheduler.plan, old scheduler.plan)
+  claim scheduler.owns_up(old scheduler)
 
   // When money is too short to give everyone something worth sending, the first in line get it.
   var admitted = List<Size>()
@@ -29,6 +30,7 @@ pub fn share_among(edit scheduler: Scheduler, needs: [Size]) {
 fn raise_together(edit scheduler: Scheduler, needs: [Size]) {
   proved require are_flexible(scheduler.plan.budget, needs)
   claim keeps_bills(scheduler.plan, old scheduler.plan)
+  claim scheduler.owns_up(old scheduler)
 
   top = needs.map(need => scheduler.plan.budget.requests[need].amount).max() else return
   var rising = copy needs, level: Amount = 0
@@ -54,6 +56,7 @@ fn least_worth_sending(budget: Budget, need: Request) -> PositiveAmount {
 fn raise(edit scheduler: Scheduler, needs: [Size], from: Amount, top: PositiveAmount) -> Amount {
   proved require are_flexible(scheduler.plan.budget, needs)
   claim keeps_bills(scheduler.plan, old scheduler.plan)
+  claim scheduler.owns_up(old scheduler)
 
   // Usually there's enough for everything or for nothing more.
   if from >= top or try_level(edit scheduler, needs, top, top) { return top }
@@ -75,6 +78,7 @@ fn raise(edit scheduler: Scheduler, needs: [Size], from: Amount, top: PositiveAm
 fn try_level(edit scheduler: Scheduler, needs: [Size], level: Amount, top: PositiveAmount) -> Bool {
   proved require are_flexible(scheduler.plan.budget, needs)
   claim keeps_bills(scheduler.plan, old scheduler.plan)
+  claim scheduler.owns_up(old scheduler)
 
   var amounts = scheduler.amounts()
   for need in needs {

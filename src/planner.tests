@@ -2,6 +2,7 @@ import ./budget { Household, Payday, Request }
 import ./model
 import ./plan { Answer }
 import ./samples { bill, budget_of, day, home, need, payday }
+import ./years
 
 fn answers(paydays: [Payday], households: [Household], requests: [Request]) -> List<Answer> {
   plan = make_plan(budget_of(paydays, households, requests)).plan
@@ -198,4 +199,41 @@ test "a flexible need gets all that's left by those ahead of it or beside it" (s
       expect model.most_left_over(budget, more) is none
     }
   }
+}
+
+// For each unmet bill, its amount along with those of the funded bills that are ahead of it.
+fn refused_amounts(plan: Plan) -> List<List<Int>> {
+  sent = amounts_sent(plan)
+  var refused = List<List<Int>>(), ahead = List.filled(sent.size, 0)
+  for at in model.pecking_order(plan.budget) {
+    if plan.budget.requests[at].kind != :bill { continue }
+    ahead[at] = plan.budget.requests[at].amount
+    if sent[at] == 0 { refused.push(ahead) }
+    ahead[at] = sent[at]
+  }
+
+  refused
+}
+
+test "over a year, a bill is unmet only if it can't be paid, and no other transfers cost less" (
+  seed: u64,
+) {
+  budget = years.year_budget(seed)
+  proposal = make_plan(budget)
+  expect proposal.is_exhaustive
+  expect_the_best(proposal.plan)
+}
+
+test "a narrow search finds the same, or else says that it was cut short" (seed: u64) {
+  for budget in [years.year_budget(seed), model.small_budget(seed)] {
+    for width in [1, 2, 10] {
+      proposal = make_plan(budget, width)
+      if proposal.is_exhaustive { expect_the_best(proposal.plan) }
+    }
+  }
+}
+
+fn expect_the_best(plan: Plan) {
+  for amounts in refused_amounts(plan) { expect years.most_left_over(plan.budget, amounts) is none }
+  expect years.most_left_over(plan.budget, amounts_sent(plan)) == plan.totals().left_over
 }

@@ -1,0 +1,141 @@
+// Budgets for a whole year, and a model that's quick enough for them. It calls none of the
+// library's logic.
+import random
+import ./budget { Budget, Household, Payday, Request }
+import ./model
+import ./money { Rate }
+import ./samples { bill, budget_of, home, need, payday }
+
+// Monthly, fortnightly or weekly wages, which fall short of 25 to 40 requests. Half of the years
+// are tight, so that a fee or a cent decides whether a bill fits.
+pub fn year_budget(seed: u64) -> Budget {
+  var rng = random.new(seed)
+  days_apart = [30, 14, 7][rng.below(3)]
+  households = List.filled_by(2 + rng.below(3), _ => any_household(edit rng))
+  requests = List.filled_by(25 + rng.below(16), _ => any_request(edit rng, households))
+  paydays = List.filled_by(364 / days_apart, at => {
+    payday(1 + at * days_apart, days_apart * (40_00 + rng.below(10_00)), keep: days_apart * 35_00)
+  })
+
+  budget = budget_of(paydays, households, requests)
+  if rng.below(2) == 0 { return budget }
+  just_enough_for(
+    budget,
+    requests.map(request => if rng.below(8) == 0 { 0 } else { Int(request.amount) }),
+    edit rng,
+  )
+}
+
+fn any_household(edit rng: random.Rng) -> Household {
+  var household = home(flat_fee: rng.below(15_00), days_to_arrive: u16(rng.below(6)))
+  household.tariff.rate = [
+    Rate { sent: 1, received: 1 },
+    Rate { sent: 100, received: 5625 },
+    Rate { sent: 1, received: 254 },
+  ][rng.below(3)]
+  household.tariff.percent_fee = 75 * rng.below(3)
+  household
+}
+
+fn any_request(edit rng: random.Rng, households: [Household]) -> Request {
+  household = rng.below(households.size)
+  rate = households[household].tariff.rate
+  amount = 1 + rng.below(300_00 * rate.received / rate.sent)
+  (due, rank) = (1 + rng.below(370), 1 + rng.below(4))
+  if rng.below(4) == 0 {
+    need(amount, due, rank, household)
+  } else {
+    bill(amount, due, rank, household)
+  }
+}
+
+// Changes her wages, so that each payday has just what one way of sending these amounts needs.
+fn just_enough_for(budget: Budget, amounts: [Int], edit rng: random.Rng) -> Budget {
+  var paydays = budget.paydays.map(wages => Payday { ..wages, pay: wages.keep })
+  for household, due in due_by_last_payday(budget, amounts) {
+    var waiting = 0
+    for on in reverse 0..due.size {
+      waiting += due[on]
+      is_first = due[..on].sum() == 0
+      if due[on] > 0 and (is_first or rng.below(2) == 0) {
+        paydays[on].pay += model.transfer_cost(budget.households[household].tariff, waiting)
+        waiting = 0
+      }
+    }
+  }
+
+  budget_of(paydays, budget.households, budget.requests)
+}
+
+pub fn last_payday(budget: Budget, request: Int) -> Int? {
+  for on in reverse 0..budget.paydays.size {
+    if model.arrives_in_time(budget, request, on) { return on }
+  }
+
+  none
+}
+
+// For each household and payday, the amounts that can't wait any longer.
+fn due_by_last_payday(budget: Budget, amounts: [Int]) -> List<List<Int>> {
+  var due = List.filled(budget.households.size, List.filled(budget.paydays.size, 0))
+  for at, request in budget.requests {
+    if last_payday(budget, at) is some(on) { due[request.household][on] += amounts[at] }
+  }
+
+  due
+}
+
+// As `model.most_left_over`. It follows every way of combining each household's transfers for as
+// long as she has the money, without looking ahead.
+pub fn most_left_over(budget: Budget, amounts: [Int]) -> Int? {
+  for at, amount in amounts {
+    if amount > 0 and last_payday(budget, at) is none { return none }
+  }
+
+  due = due_by_last_payday(budget, amounts)
+
+  // From the payday up to which each household has been paid, to the most that she can have left.
+  var ways = Map.of_pairs([(List.filled(due.size, -1), 0)])
+  for on, wages in budget.paydays {
+    for household, recipient in budget.households {
+      var next = Map<List<Int>, Int>()
+      for paid_up_to, had in ways {
+        held = had + if household == 0 { wages.pay - wages.keep } else { 0 }
+        if due[household][on] == 0 or paid_up_to[household] >= on {
+          keep_best(edit next, paid_up_to, held)
+          continue
+        }
+
+        for up_to in on..budget.paydays.size {
+          if due[household][up_to] == 0 { continue }
+          var paid = copy paid_up_to
+          paid[household] = up_to
+          keep_best(
+            edit next,
+            paid,
+            held - model.transfer_cost(recipient.tariff, due[household][on..=up_to].sum()),
+          )
+        }
+      }
+
+      ways = next
+    }
+  }
+
+  ways.values().max()
+}
+
+fn keep_best(edit ways: Map<List<Int>, Int>, paid_up_to: [Int], held: Int) {
+  if held > (ways.get(paid_up_to) else -1) { ways[copy paid_up_to] = held }
+}
+
+test "this model agrees with the one that tries every payday for every request" (seed: u64) {
+  budget = model.small_budget(seed)
+  var amounts = List.filled(budget.requests.size, 0)
+  for at, request in budget.requests {
+    amounts[at] = request.amount
+    left = most_left_over(budget, amounts)
+    expect left == model.most_left_over(budget, amounts)
+    if left is none { amounts[at] = 0 }
+  }
+}

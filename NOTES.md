@@ -30,6 +30,8 @@
   the money, so it's still hers if something more urgent comes up.
 - The exchange and the percent fee are rounded up to her currency's smallest unit, once for each
   transfer. A relative may get a little more than was promised, but never less.
+- Even if the search is cut short, a bill is funded if she could pay it and the funded bills ahead of
+  it by sending each on the last payday that's in time for it.
 - A budget is refused if her wages so far don't cover her own costs on some payday.
 - An amount, her whole income and all that one household asks for are each at most 10^15 of the
   currency's smallest unit.

@@ -91,6 +91,22 @@ test "a bill that's refused by a search that was cut short comes with the warnin
   expect proposal.plan.answer(3) == :no_money and not proposal.is_exhaustive
 }
 
+// Paying the first household's bills together saves a fee, but leaves too little on the third
+// payday.
+test "a narrow search doesn't refuse a bill that fits if nothing is sent early" {
+  budget = budget_of(
+    [payday(1, 40), payday(8, 10), payday(15, 25), payday(22, 10)],
+    [home(1), home(10)],
+    [
+      bill(10, due: 1),
+      bill(10, due: 22),
+      bill(10, due: 8, household: 1),
+      bill(30, due: 15, rank: 2, household: 1),
+    ],
+  )
+  expect make_plan(budget, width: 1).plan.answer(3) == :in_full(day(15))
+}
+
 test "bills are set aside first, and flexible needs get the rest by rank" {
   requests = [
     need(30, due: 1, rank: 1),
@@ -219,14 +235,14 @@ test "over a year, a bill is unmet only if it can't be paid, and no other transf
   seed: u64,
 ) {
   budget = years.year_budget(seed)
-  proposal = make_plan(budget)
+  proposal = make_plan(budget, width: 15_000)  // Four households with ten deadlines each need 11^4.
   expect proposal.is_exhaustive
   expect_the_best(proposal.plan)
 }
 
 test "a narrow search finds the same, or else says that it was cut short" (seed: u64) {
   for budget in [years.year_budget(seed), model.small_budget(seed)] {
-    for width in [1, 2, 10] {
+    for width in [1, 2, 10, default_width] {
       proposal = make_plan(budget, width)
       if proposal.is_exhaustive { expect_the_best(proposal.plan) }
     }
@@ -237,3 +253,31 @@ fn expect_the_best(plan: Plan) {
   for amounts in refused_amounts(plan) { expect years.most_left_over(plan.budget, amounts) is none }
   expect years.most_left_over(plan.budget, amounts_sent(plan)) == plan.totals().left_over
 }
+
+test "however narrow the search, a bill is paid if each could go on its last payday" (seed: u64) {
+  for width in [1, 2, 10] {
+    plan = make_plan(years.year_budget(seed), width).plan
+    for amounts in refused_amounts(plan) {
+      expect not years.fits_on_last_paydays(plan.budget, amounts)
+    }
+  }
+}
+
+test "however narrow the search, a bill is paid if what she holds covers a transfer for it" (
+  seed: u64,
+) {
+  budget = years.year_budget(seed)
+  var scheduler = Scheduler.new(budget, width: 1)
+  for at in model.pecking_order(budget) {
+    request = budget.requests[at]
+    if request.kind != :bill { continue }
+    on = years.last_payday(budget, at) else continue
+    spare = scheduler.plan.statements[on..].map(statement => statement.held).min() else 0
+    cost = model.transfer_cost(budget.households[request.household].tariff, request.amount)
+    expect scheduler.try_amount(at, request.amount) or spare < cost + most_lost_to_rounding
+  }
+}
+
+// A new transfer may take over part of an earlier one. The exchange and the percent fee are then
+// each rounded up once more, and the fee is charged on that extra cent.
+const most_lost_to_rounding = 3

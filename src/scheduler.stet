@@ -82,9 +82,11 @@ pub fn Scheduler.try_amounts(edit self, amounts: [Amount]) -> Bool {
   if @try_timetable(amounts, timetable) { return true }
 
   finding = search.cheapest_timetable(@plan.budget, @demands(amounts), @width)
-  if finding.timetable is some(found) { return @try_timetable(amounts, found) }
+  if finding.timetable is some(found) and @try_timetable(amounts, found) { return true }
   if not finding.is_exhaustive { @is_exhaustive = false }
-  false
+
+  // A narrow search favors saving fees, so it may have dropped the way that sends nothing early.
+  @try_last_paydays(amounts)
 }
 
 // Sends the same amounts for the least in fees.
@@ -147,6 +149,21 @@ fn Scheduler.try_timetable(edit self, amounts: [Amount], timetable: Timetable) -
     last_chance = @last_chances[at] else return false
     payday = timetable.last_transfer(household, last_chance) else return false
     promises[at] = Promise { household, payday, amount }
+  }
+
+  @plan.revise(promises)
+}
+
+fn Scheduler.try_last_paydays(edit self, amounts: [Amount]) -> Bool {
+  require amounts.size == @plan.promises.size
+  claim identical(@plan.budget, old @plan.budget)
+  claim if result { sends(@plan, amounts) } else { identical(@plan, old @plan) }
+
+  var promises = List<Promise?>.filled(amounts.size, none)
+  for at, amount in amounts {
+    if amount == 0 { continue }
+    payday = @last_chances[at] else return false
+    promises[at] = Promise { household: @plan.budget.requests[at].household, payday, amount }
   }
 
   @plan.revise(promises)

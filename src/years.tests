@@ -88,10 +88,7 @@ fn due_by_last_payday(budget: Budget, amounts: [Int]) -> List<List<Int>> {
 // As `model.most_left_over`. It follows every way of combining each household's transfers for as
 // long as she has the money, without looking ahead.
 pub fn most_left_over(budget: Budget, amounts: [Int]) -> Int? {
-  for at, amount in amounts {
-    if amount > 0 and last_payday(budget, at) is none { return none }
-  }
-
+  if not are_reachable(budget, amounts) { return none }
   due = due_by_last_payday(budget, amounts)
 
   // From the payday up to which each household has been paid, to the most that she can have left.
@@ -123,6 +120,29 @@ pub fn most_left_over(budget: Budget, amounts: [Int]) -> Int? {
   }
 
   ways.values().max()
+}
+
+// Whether she can send these amounts with no cleverness, each on the last payday that's in time.
+pub fn fits_on_last_paydays(budget: Budget, amounts: [Int]) -> Bool {
+  if not are_reachable(budget, amounts) { return false }
+  due = due_by_last_payday(budget, amounts)
+  var held = 0
+  for on, wages in budget.paydays {
+    held += wages.pay - wages.keep
+    for household, recipient in budget.households {
+      if due[household][on] > 0 {
+        held -= model.transfer_cost(recipient.tariff, due[household][on])
+      }
+    }
+
+    if held < 0 { return false }
+  }
+
+  true
+}
+
+fn are_reachable(budget: Budget, amounts: [Int]) -> Bool {
+  every at, amount in amounts { amount == 0 or last_payday(budget, at) is not none }
 }
 
 fn keep_best(edit ways: Map<List<Int>, Int>, paid_up_to: [Int], held: Int) {

@@ -33,6 +33,15 @@ pub type Budget {
 }
   claim every at in 1..@paydays.size { @paydays[at - 1].date < @paydays[at].date }
   claim every request in @requests { request.household < @households.size }
+  claim can_live_on(@paydays)
+
+// Her pay so far always covers her own costs so far, and her whole income is an Amount.
+spec fn can_live_on(paydays: [Payday]) -> Bool {
+  paydays.sum(payday => payday.pay) <= max_amount
+    and every count in 0..=paydays.size { spare_from(paydays[..count]) >= 0 }
+}
+
+pub spec fn spare_from(paydays: [Payday]) -> Int { paydays.sum(payday => payday.pay - payday.keep) }
 
 pub type BudgetError =
   | paydays_out_of_order
@@ -63,8 +72,15 @@ pub fn Budget.new(
 
 // If her wages don't cover her own costs, then no plan can leave those costs untouched.
 fn check_wages(paydays: [Payday]) {
+  claim succeeds == can_live_on(paydays)
+
   var income: Amount = 0, spare = 0
-  for payday in paydays {
+  for at, payday in paydays {
+    invariant income == paydays[..at].sum(each => each.pay) and spare == spare_from(paydays[..at])
+    invariant every count in 0..=at { spare_from(paydays[..count]) >= 0 }
+
+    prove spare_from(paydays[..at + 1]) == spare + payday.pay - payday.keep
+
     income = Amount.of(income + payday.pay) else fail BudgetError.too_much_income
     spare += payday.pay - payday.keep
     if spare < 0 { fail BudgetError.cannot_live(on: payday.date, short: -spare) }
@@ -94,9 +110,35 @@ pub fn Budget.is_in_time(self, payday: Size, request: Request) -> Bool {
   @arrival_day(payday, request.household) <= request.due.day_number()
 }
 
+// The rule for `is_in_time`, stated apart from the code.
+pub spec fn Budget.reaches(self, payday: Int, request: Request) -> Bool {
+  0 <= payday < @paydays.size
+    and request.household < @households.size
+    and @paydays[payday].date.day_number() + @households[request.household].days_to_arrive
+      <= request.due.day_number()
+}
+
+// The last payday that's in time for the request, or -1 if there's none.
+pub spec fn Budget.last_payday(self, request: Request) -> Int {
+  claim result == -1 or @reaches(result, request)
+  claim every payday in result + 1..@paydays.size { not @reaches(payday, request) }
+
+  for payday in reverse 0..@paydays.size {
+    if @reaches(payday, request) { return payday }
+  }
+
+  -1
+}
+
 // Returns the last payday whose transfer would arrive in time, or none if even the first is too
 // late.
 pub fn Budget.last_chance(self, request: Request) -> Size? {
+  claim if result is some(payday) {
+    payday == @last_payday(request)
+  } else {
+    @last_payday(request) == -1
+  }
+
   for payday in reverse 0..@paydays.size {
     if @is_in_time(payday, request) { return payday }
   }
@@ -106,6 +148,9 @@ pub fn Budget.last_chance(self, request: Request) -> Size? {
 
 // For each payday, the most that she can have spent on transfers by then.
 pub fn Budget.spending_limits(self) -> List<Int> {
+  claim result.size == @paydays.size
+  claim every at in 0..result.size { result[at] == spare_from(@paydays[..at + 1]) }
+
   var limits = List<Int>()
   for payday in @paydays {
     limits.push((limits.last() else 0) + payday.pay - payday.keep)
@@ -114,19 +159,38 @@ pub fn Budget.spending_limits(self) -> List<Int> {
   limits
 }
 
-// The positions of the requests of one kind, highest rank first. Within a rank, what's due sooner
+// Bills come before flexible needs, and then the higher rank. Within a rank, what's due sooner
 // comes first, and then what she listed first.
+pub spec fn Budget.is_ahead(self, request: Int, other: Int) -> Bool {
+  if not (0 <= request < @requests.size and 0 <= other < @requests.size) { return false }
+  (this, that) = (@requests[request], @requests[other])
+  if this.kind != that.kind { return this.kind == :bill }
+  if this.rank != that.rank { return this.rank < that.rank }
+  if this.due.day_number() != that.due.day_number() {
+    return this.due.day_number() < that.due.day_number()
+  }
+
+  request < other
+}
+
+// The positions of all the requests of one kind, in order of priority.
 pub fn Budget.by_priority(self, kind: Kind) -> List<Size> {
   claim every at in result { at < @requests.size and @requests[at].kind == kind }
+  claim every at in 0..@requests.size {
+    if @requests[at].kind == kind { result.has(at) }
+  }
 
   claim every later in 0..result.size {
-    every earlier in 0..later {
-      @requests[result[earlier]].rank <= @requests[result[later]].rank
-    }
+    every earlier in 0..later { @is_ahead(result[earlier], result[later]) }
   }
 
   var positions = List<Size>()
   for at, request in @requests {
+    invariant every position in positions { position < at }
+    invariant every later in 0..positions.size {
+      every earlier in 0..later { positions[earlier] < positions[later] }
+    }
+
     if request.kind == kind { positions.push(at) }
   }
 

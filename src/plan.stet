@@ -85,7 +85,8 @@ pub fn Plan.answer(self, request: Size) -> Answer {
   claim match result {
     :in_full(arrives) => @sends(request, asked.amount, arrives)
     :in_part(amount, arrives) => @sends(request, amount, arrives) and amount < asked.amount
-    :no_money | :too_soon => @promises[request] is none
+    :no_money => @promises[request] is none and @budget.last_payday(asked) >= 0
+    :too_soon => @promises[request] is none and @budget.last_payday(asked) == -1
   }
 
   claim if asked.kind == :bill { result is not :in_part(_, _) }

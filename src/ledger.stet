@@ -1,6 +1,6 @@
 // Turns promises into transfers, and accounts for every cent of each paycheck.
-import ./budget { Budget, Payday }
-import ./money { Amount, PositiveAmount, Price }
+import ./budget { Budget, Payday, spare_from }
+import ./money { Amount, PositiveAmount, Price, max_amount }
 
 // Money for one request, in the household's currency, and the payday on which it leaves.
 pub data Promise { household: Size, payday: Size, amount: PositiveAmount }
@@ -57,13 +57,50 @@ pub spec fn accounts_for(statements: [Statement], budget: Budget, promises: [Pro
   }
 }
 
+// What one payday's transfers to the first `household_count` households cost.
+spec fn cost_on(budget: Budget, promises: [Promise], payday: Int, household_count: Int) -> Int {
+  claim result >= 0
+
+  if household_count <= 0 or household_count > budget.households.size { return 0 }
+  last = household_count - 1
+  cost_on(budget, promises, payday, last)
+    + budget.households[last].tariff.cost(promised(promises, payday, last))
+}
+
+spec fn spent_before(budget: Budget, promises: [Promise], payday: Int) -> Int {
+  claim result >= 0
+
+  if payday <= 0 { return 0 }
+  spent_before(budget, promises, payday - 1)
+    + cost_on(budget, promises, payday - 1, budget.households.size)
+}
+
+// On every payday, the transfers so far cost no more than she has had to spare so far.
+pub spec fn can_afford(budget: Budget, promises: [Promise]) -> Bool {
+  every count in 1..=budget.paydays.size {
+    spent_before(budget, promises, count) <= spare_from(budget.paydays[..count])
+  }
+}
+
 // Returns a statement for each payday, or none if she can't afford these promises.
 pub fn settle(budget: Budget, promises: [Promise]) -> List<Statement>? {
   claim if result is some(statements) { accounts_for(statements, budget, promises) }
+  claim (result is not none) == can_afford(budget, promises)
 
   var statements = List<Statement>(), held: Amount = 0
   for at, payday in budget.paydays {
     invariant statements.size == at and held == held_before(statements, at)
+    invariant held == spare_from(budget.paydays[..at]) - spent_before(budget, promises, at)
+    invariant every count in 1..=at {
+      spent_before(budget, promises, count) <= spare_from(budget.paydays[..count])
+    }
+
+    prove spare_from(budget.paydays[..at + 1])
+      == spare_from(budget.paydays[..at]) + payday.pay - payday.keep
+    prove spare_from(budget.paydays[..at + 1]) <= budget.paydays[..at + 1].sum(each => each.pay)
+    prove spare_from(budget.paydays[..at + 1]) <= max_amount
+    prove spent_before(budget, promises, at + 1)
+      == spent_before(budget, promises, at) + cost_on(budget, promises, at, budget.households.size)
 
     transfers = try transfers_on(budget, promises, at)
     held = try left_after(transfers, held + payday.pay - payday.keep)
@@ -76,6 +113,7 @@ pub fn settle(budget: Budget, promises: [Promise]) -> List<Statement>? {
 // Subtracts one transfer at a time, since their total might overflow.
 fn left_after(transfers: [Transfer], available: Int) -> Amount? {
   claim if result is some(rest) { rest == available - cost_of(transfers) }
+  claim (result is none) == (available < cost_of(transfers))
 
   var left = available
   for transfer in transfers {
@@ -89,10 +127,14 @@ fn left_after(transfers: [Transfer], available: Int) -> Amount? {
 // Returns none if a transfer would cost more than any income.
 fn transfers_on(budget: Budget, promises: [Promise], payday: Size) -> List<Transfer>? {
   claim if result is some(transfers) { carries(transfers, budget, promises, payday) }
+  spec cost = cost_on(budget, promises, payday, budget.households.size)
+  claim if result is some(transfers) { cost_of(transfers) == cost } else { cost > max_amount }
 
   leaving = promises.filter(promise => promise.payday == payday)
   var transfers = List<Transfer>()
   for household in 0..budget.households.size {
+    invariant cost_of(transfers) == cost_on(budget, promises, payday, household)
+
     delivers =
       leaving.sum(promise => if promise.household == household { Int(promise.amount) } else { 0 })
     if delivers == 0 { continue }

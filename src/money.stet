@@ -57,10 +57,26 @@ pub spec fn Tariff.charges(self, price: Price, amount: Int) -> Bool {
     and (percent_part - 1) * 10_000 < price.sent * @percent_fee <= percent_part * 10_000
 }
 
+// All that it takes from her wages to deliver `amount`. Delivering nothing needs no transfer.
+pub spec fn Tariff.cost(self, amount: Int) -> Int {
+  claim result >= 0
+
+  if amount <= 0 { return 0 }
+  sent = (amount * @rate.sent + @rate.received - 1) / @rate.received
+  sent + @flat_fee + (sent * @percent_fee + 9_999) / 10_000
+}
+
 // Returns the price of a transfer that delivers `amount`, or none if that's more than any income.
 // Both roundings go up, so that a relative is never a cent short.
 pub fn Tariff.price(self, amount: Amount) -> Price? {
   claim if result is some(price) { @charges(price, amount) }
+  claim if amount > 0 {
+    if result is some(price) {
+      price.sent + price.fee == @cost(amount)
+    } else {
+      @cost(amount) > max_amount
+    }
+  }
 
   sent = try Amount.of(try amount.mul_div(@rate.sent, @rate.received, :ceiling))
   percent_part = try sent.mul_div(@percent_fee, 10_000, :ceiling)

@@ -2,7 +2,7 @@
 // searches, it can't break them.
 import time { Date }
 import ./budget { Budget, Request }
-import ./ledger { Promise, Statement, accounts_for, held_before }
+import ./ledger { Promise, Statement, accounts_for, can_afford, held_before }
 import ./money { Amount, PositiveAmount }
 
 // `promises` has an entry for each request, and `statements` one for each payday.
@@ -46,11 +46,20 @@ pub fn Plan.empty(take budget: Budget) -> Plan {
   Plan { budget, promises, statements }
 }
 
+pub spec fn is_possible(budget: Budget, promises: [Promise?]) -> Bool {
+  promises.size == budget.requests.size
+    and can_afford(budget, promises.filter_map(promise => promise))
+    and every at in 0..promises.size {
+      if promises[at] is some(promise) { honors(promise, budget.requests[at], budget) }
+    }
+}
+
 // Replaces the promises, unless the new ones break a request's terms or she can't afford them.
 pub fn Plan.revise(edit self, promises: [Promise?]) -> Bool {
   require promises.size == @promises.size
   claim identical(@budget, old @budget)
   claim if result { @promises == promises } else { identical(self, old self) }
+  claim result == is_possible(@budget, promises)
 
   for at, request in @budget.requests {
     if promises[at] is some(promise) and not meets_terms(promise, request, @budget) { return false }

@@ -1,7 +1,8 @@
 // Decides who gets what. This is the library's way in.
 import ./budget { Budget }
+import ./money { Amount }
 import ./plan { Plan }
-import ./scheduler { Scheduler, amount_of, no_search_gave_up }
+import ./scheduler { Scheduler, amount_of, fits_on_last_paydays, no_search_gave_up }
 import ./search { Width }
 import ./sharing { keeps_bills }
 
@@ -14,6 +15,7 @@ pub data Proposal { plan: Plan, is_exhaustive: Bool }
 // `width` is how many ways of combining transfers are kept in view at once.
 pub fn make_plan(budget: Budget, width: Width = default_width) -> Proposal {
   claim identical(result.plan.budget, budget)
+  claim every request in 0..budget.requests.size { had_its_chance(result.plan, request) }
 
   // She's told if any search gave up without trying everything, or if the last one, which settles
   // the fees, was cut short at all.
@@ -31,17 +33,70 @@ pub fn make_plan(budget: Budget, width: Width = default_width) -> Proposal {
 
   // Nothing after the bills were decided has changed what any of them gets.
   prove keeps_bills(scheduler.plan, with_bills)
+  prove every request in 0..budget.requests.size { had_its_chance(scheduler.plan, request) } by {
+    only_those_ahead_matter(scheduler.plan, with_bills, request)
+  }
 
   Proposal { plan: scheduler.plan, is_exhaustive: scheduler.is_exhaustive }
+}
+
+// At any width, a bill is unmet only if she couldn't pay it and the funded bills ahead of it, each
+// on its last payday. Nothing of a lower priority comes into that.
+spec fn had_its_chance(plan: Plan, request: Int) -> Bool {
+  0 <= request < plan.promises.size
+    and if plan.budget.requests[request].kind == :bill and plan.promises[request] is none {
+      not fits_on_last_paydays(plan.budget, with_those_ahead(plan, request))
+    }
+}
+
+// For each request: all that it asks for if it's this bill, what it gets if it's ahead, or else 0.
+spec fn with_those_ahead(plan: Plan, bill: Int) -> [Amount] {
+  range_list(0, plan.promises.size).map(at => amount_beside(plan, at, bill))
+}
+
+spec fn amount_beside(plan: Plan, request: Int, bill: Int) -> Amount {
+  asked = plan.budget.requests.get(request) else return 0
+  if request == bill { return asked.amount }
+  if plan.budget.is_ahead(request, bill) { amount_of(plan.promises[request]) } else { 0 }
+}
+
+proof fn only_those_ahead_matter(now: Plan, before: Plan, bill: Int) {
+  require identical(now.budget, before.budget), had_its_chance(before, bill)
+  require if now.budget.requests[bill].kind == :bill {
+    every at in 0..now.promises.size {
+      if at == bill or now.budget.is_ahead(at, bill) {
+        amount_of(now.promises[at]) == amount_of(before.promises[at])
+      }
+    }
+  }
+
+  claim had_its_chance(now, bill)
+
+  prove if now.budget.requests[bill].kind == :bill {
+    with_those_ahead(now, bill) == with_those_ahead(before, bill)
+  }
 }
 
 fn set_aside_for_bills(edit scheduler: Scheduler) {
   proved require every promise in scheduler.plan.promises { promise is none }
   claim identical(scheduler.plan.budget, old scheduler.plan.budget)
   claim scheduler.owns_up(old scheduler)
+  claim every request in 0..scheduler.plan.promises.size { had_its_chance(scheduler.plan, request) }
 
   bills = scheduler.plan.budget.by_priority(:bill)
-  for bill in bills { decide_bill(edit scheduler, bill) }
+  for turn, bill in bills {
+    invariant identical(scheduler.plan.budget, old scheduler.plan.budget)
+    invariant every done in 0..turn { had_its_chance(scheduler.plan, bills[done]) }
+    invariant every other in 0..scheduler.plan.promises.size {
+      if scheduler.plan.promises[other] is not none { bills[..turn].has(other) }
+    }
+
+    spec before = scheduler.plan
+    decide_bill(edit scheduler, bill)
+    prove every done in 0..turn { had_its_chance(scheduler.plan, bills[done]) } by {
+      only_those_ahead_matter(scheduler.plan, before, bills[done])
+    }
+  }
 }
 
 fn share_the_rest(edit scheduler: Scheduler) {
@@ -68,14 +123,23 @@ fn decide_bill(edit scheduler: Scheduler, bill: Size) {
     }
   }
 
+  claim had_its_chance(scheduler.plan, bill)
+
+  spec before = scheduler.plan
   _ = scheduler.try_amount(bill, scheduler.plan.budget.requests[bill].amount)
+  prove with_those_ahead(scheduler.plan, bill)
+    == before.promises
+      .map(promise => amount_of(promise))
+      .with_item_at(bill, before.budget.requests[bill].amount)
 }
 
 spec fn holds_only_bills_ahead(plan: Plan, bill: Size) -> Bool {
   requests = plan.budget.requests
   bill < requests.size and every other in 0..requests.size {
     if plan.promises[other] is not none {
-      requests[other].kind == :bill and requests[other].rank <= requests[bill].rank
+      requests[other].kind == :bill
+        and requests[other].rank <= requests[bill].rank
+        and plan.budget.is_ahead(other, bill)
     }
   }
 }

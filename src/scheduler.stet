@@ -2,7 +2,7 @@
 import ./budget { Budget }
 import ./ledger { Promise }
 import ./money { Amount }
-import ./plan { Plan }
+import ./plan { Plan, is_possible }
 import ./search { Demand, Width }
 import ./timetable { Timetable }
 
@@ -12,6 +12,14 @@ pub type Scheduler {
   last_chances: List<Size?>,                // `Budget.last_chance` for each request
   width: Width,
 }
+  claim @last_chances.size == @plan.budget.requests.size
+  claim every at, request in @plan.budget.requests {
+    if @last_chances[at] is some(payday) {
+      payday == @plan.budget.last_payday(request)
+    } else {
+      @plan.budget.last_payday(request) == -1
+    }
+  }
   claim every pub method { @owns_up(old self) }
 
 // Each search so far has either found a timetable or tried them all.
@@ -42,6 +50,23 @@ pub fn amount_of(promise: Promise?) -> Amount { promise?.amount else 0 }
 // What the plan now sends for each request.
 pub fn Scheduler.amounts(self) -> List<Amount> { @plan.promises.map(promise => amount_of(promise)) }
 
+// Each amount leaves on the last payday that's in time for it. If there's no such payday it's given
+// the first, which makes these promises impossible.
+pub spec fn on_last_paydays(budget: Budget, amounts: [Amount]) -> [Promise?] {
+  range_list(0, budget.requests.size).map(at => last_minute(budget, at, amounts.get(at) else 0))
+}
+
+spec fn last_minute(budget: Budget, request: Int, amount: Amount) -> Promise? {
+  asked = try budget.requests.get(request)
+  if amount == 0 { return none }
+  Promise { household: asked.household, payday: max(budget.last_payday(asked), 0), amount }
+}
+
+// She can send these amounts without sending anything early to save a fee.
+pub spec fn fits_on_last_paydays(budget: Budget, amounts: [Amount]) -> Bool {
+  is_possible(budget, on_last_paydays(budget, amounts))
+}
+
 // For a request that has been given an amount.
 pub fn Scheduler.last_chance(self, request: Size) -> Size {
   @last_chances[request] else panic("only a request that can be reached in time has an amount")
@@ -57,8 +82,17 @@ pub fn Scheduler.try_amount(edit self, request: Size, amount: Amount) -> Bool {
     }
   }
 
+  spec wanted =
+    (old @plan.promises).map(promise => amount_of(promise)).with_item_at(request, amount)
+  claim if result {
+    amount_of(@plan.promises[request]) == amount
+  } else {
+    not fits_on_last_paydays(@plan.budget, wanted)
+  }
+
   var amounts = @amounts()
   amounts[request] = amount
+  prove amounts == wanted
   @try_amounts(amounts)
 }
 
@@ -67,6 +101,7 @@ pub fn Scheduler.try_amounts(edit self, amounts: [Amount]) -> Bool {
   require amounts.size == @plan.promises.size
   claim identical(@plan.budget, old @plan.budget)
   claim if result { sends(@plan, amounts) } else { identical(@plan, old @plan) }
+  claim result or not fits_on_last_paydays(@plan.budget, amounts)
 
   // First try the transfers that are already planned, and then one more for each changed request.
   // That's quick, and means that a search which is cut short can't refuse what's plainly
@@ -158,13 +193,24 @@ fn Scheduler.try_last_paydays(edit self, amounts: [Amount]) -> Bool {
   require amounts.size == @plan.promises.size
   claim identical(@plan.budget, old @plan.budget)
   claim if result { sends(@plan, amounts) } else { identical(@plan, old @plan) }
+  claim result == fits_on_last_paydays(@plan.budget, amounts)
 
   var promises = List<Promise?>.filled(amounts.size, none)
   for at, amount in amounts {
+    invariant promises.size == amounts.size
+    invariant every done in 0..at {
+      promises[done] == last_minute(@plan.budget, done, amounts[done])
+    }
+
+    invariant every rest in at..promises.size { promises[rest] is none }
+
+    prove on_last_paydays(@plan.budget, amounts)[at] == last_minute(@plan.budget, at, amount)
+
     if amount == 0 { continue }
     payday = @last_chances[at] else return false
     promises[at] = Promise { household: @plan.budget.requests[at].household, payday, amount }
   }
 
+  prove promises == on_last_paydays(@plan.budget, amounts)
   @plan.revise(promises)
 }

@@ -16,25 +16,70 @@ pub fn late_offers(plan: Plan) -> List<Offer> {
     cost_by(result, payday) <= plan.statements[payday].held
   }
 
-  claim every offer in result { is_truthful(offer, plan.budget) }
+  claim every offer in result {
+    is_truthful(offer, plan.budget) and makes_up_the_rest(offer, plan)
+  }
+
+  // They're in order of priority, so no request has two.
+  claim every later in 0..result.size {
+    every earlier in 0..later {
+      plan.budget.is_ahead(result[earlier].request, result[later].request)
+    }
+  }
+
+  claim every request in 0..plan.promises.size { is_offered_soonest(plan, result, request) }
 
   var offers = List<Offer>(), spare: List<Amount> = plan.statements.map(statement => statement.held)
-  for request in plan.budget.by_priority(:bill) + plan.budget.by_priority(:flexible) {
+  queue = plan.budget.by_priority(:bill) + plan.budget.by_priority(:flexible)
+  prove every later in 0..queue.size {
+    every earlier in 0..later { plan.budget.is_ahead(queue[earlier], queue[later]) }
+  }
+
+  prove every request in 0..plan.promises.size { queue.has(request) }
+  for turn, request in queue {
+    invariant every offer in offers {
+      every rest in turn..queue.size { plan.budget.is_ahead(offer.request, queue[rest]) }
+    }
+
+    invariant every done in 0..turn { is_offered_soonest(plan, offers, queue[done]) }
     invariant spare.size == plan.statements.size
     invariant every payday in 0..spare.size {
       spare[payday] == plan.statements[payday].held - cost_by(offers, payday)
     }
 
+    prove every payday in 0..spare.size {
+      cost_ahead(plan.budget, offers, request, payday) == cost_by(offers, payday)
+    }
+
     offer = first_offer(plan, request, spare) else continue
+    spec before = offers
     for payday in offer.payday..spare.size { spare[payday] -= offer.price.total() }
     offers.push(offer)
+    prove every payday in 0..spare.size {
+      cost_ahead(plan.budget, offers, request, payday) == cost_by(before, payday)
+    }
+
+    prove is_offered_soonest(plan, offers, request)
+    prove every done in 0..turn { is_offered_soonest(plan, offers, queue[done]) } by {
+      stays_soonest(plan, before, offer, queue[done])
+    }
   }
 
   offers
 }
 
 fn first_offer(plan: Plan, request: Size, spare: [Amount]) -> Offer? {
-  claim if result is some(offer) { is_truthful(offer, plan.budget) }
+  proved require request < plan.promises.size, spare.size == plan.statements.size
+  claim if result is some(offer) {
+    offer.request == request and is_truthful(offer, plan.budget) and makes_up_the_rest(offer, plan)
+  }
+
+  claim every payday in 0..spare.size {
+    if is_late_chance(plan, request, payday)
+        and every later in payday..spare.size { cost_of_the_rest(plan, request) <= spare[later] } {
+      result is some(offer) and offer.payday <= payday
+    }
+  }
 
   asked = plan.budget.requests[request]
   amount = try PositiveAmount.of(asked.amount - (plan.promises[request]?.amount else 0))
@@ -61,4 +106,67 @@ spec fn is_truthful(offer: Offer, budget: Budget) -> Bool {
   household.tariff.charges(offer.price, offer.amount)
     and offer.arrives.day_number()
       == budget.paydays[offer.payday].date.day_number() + household.days_to_arrive
+}
+
+spec fn lacks(plan: Plan, request: Int) -> Int {
+  if not (0 <= request < plan.promises.size) { return 0 }
+  plan.budget.requests[request].amount - (plan.promises[request]?.amount else 0)
+}
+
+// The offer is for just what the request lacks, and would arrive after it's due.
+spec fn makes_up_the_rest(offer: Offer, plan: Plan) -> Bool {
+  offer.amount == lacks(plan, offer.request)
+    and offer.arrives.day_number() > plan.budget.requests[offer.request].due.day_number()
+}
+
+// The request is short, and this payday's transfer would arrive late, on a date that the calendar
+// has.
+spec fn is_late_chance(plan: Plan, request: Int, payday: Int) -> Bool {
+  asked = plan.budget.requests.get(request) else return false
+  wages = plan.budget.paydays.get(payday) else return false
+  lacks(plan, request) > 0
+    and not plan.budget.reaches(payday, asked)
+    and wages.date.plus_days(plan.budget.households[asked.household].days_to_arrive) is not none
+}
+
+spec fn cost_of_the_rest(plan: Plan, request: Int) -> Int {
+  asked = plan.budget.requests.get(request) else return 0
+  plan.budget.households[asked.household].tariff.cost(lacks(plan, request))
+}
+
+// What the offers to those ahead of this request would have cost by a payday.
+spec fn cost_ahead(budget: Budget, offers: [Offer], request: Int, payday: Int) -> Int {
+  offers.sum(offer => if budget.is_ahead(offer.request, request) and offer.payday <= payday {
+    offer.price.sent + offer.price.fee
+  } else {
+    0
+  })
+}
+
+// From this payday on, the leftovers cover the rest of this request, and the offers ahead of it.
+spec fn has_room(plan: Plan, offers: [Offer], request: Int, payday: Int) -> Bool {
+  every later in max(payday, 0)..plan.statements.size {
+    cost_of_the_rest(plan, request) + cost_ahead(plan.budget, offers, request, later)
+      <= plan.statements[later].held
+  }
+}
+
+// If the rest could be sent late on some payday, it's offered then or sooner.
+spec fn is_offered_soonest(plan: Plan, offers: [Offer], request: Int) -> Bool {
+  every payday in 0..plan.statements.size {
+    if is_late_chance(plan, request, payday) and has_room(plan, offers, request, payday) {
+      any offer in offers { offer.request == request and offer.payday <= payday }
+    }
+  }
+}
+
+// One more offer can only leave less room for the others.
+proof fn stays_soonest(plan: Plan, offers: [Offer], added: Offer, request: Int) {
+  require is_offered_soonest(plan, offers, request)
+  claim is_offered_soonest(plan, offers + [added], request)
+
+  prove every payday in 0..plan.statements.size {
+    cost_ahead(plan.budget, offers + [added], request, payday)
+      >= cost_ahead(plan.budget, offers, request, payday)
+  }
 }

@@ -24,6 +24,8 @@
 - A part of a flexible need isn't sent if it's worth less than its household's flat fee, even if it
   could join another transfer. Needs of one rank each get that least amount first, in the same order
   as bills. What can't be split evenly among them goes in that order too.
+- A flexible need can get a smaller fraction than others of its rank if it's due sooner, or if sending
+  it more would take another transfer whose fee she can't afford. The others share the rest evenly.
 - Money that arrives on the due date is in time. Weekends and holidays aren't counted apart.
 - Each request travels whole, in the last transfer to its household that's in time for it.
 - A transfer leaves on the last payday that's in time for all that it carries. Until then she holds

@@ -135,6 +135,18 @@ test "a need that's due early doesn't hold down the others of its rank" {
     == [:in_part(10, day(1)), :in_part(50, day(8)), :in_part(100, day(8))]
 }
 
+// The last need rides with the bill, and she can't afford a transfer of its own to send it more.
+test "a need that's held down by a fee doesn't stop the others from sharing evenly" {
+  requests = [
+    bill(10, due: 1),
+    need(100, due: 8, household: 1),
+    need(100, due: 8, household: 1),
+    need(100, due: 15),
+  ]
+  expect answers([payday(1, 40), payday(8, 49), payday(15, 0)], [home(10), home()], requests)
+    == [:in_full(day(1)), :in_part(25, day(8)), :in_part(24, day(8)), :in_part(20, day(1))]
+}
+
 test "a part that's worth less than its fee isn't sent, but a small need is met in full" {
   expect answers([payday(1, 19)], [home(10)], [need(50, due: 1)]) == [:no_money]
   expect answers([payday(1, 20)], [home(10)], [need(50, due: 1)]) == [:in_part(10, day(1))]
@@ -235,7 +247,7 @@ test "over a year, a bill is unmet only if it can't be paid, and no other transf
   seed: u64,
 ) {
   budget = years.year_budget(seed)
-  proposal = make_plan(budget, width: 15_000)  // Four households with ten deadlines each need 11^4.
+  proposal = make_plan(budget, years.exhaustive_width)
   expect proposal.is_exhaustive
   expect_the_best(proposal.plan)
 }

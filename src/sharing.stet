@@ -5,7 +5,8 @@ import ./plan { Plan }
 import ./scheduler { Scheduler, amount_of }
 
 // Every need gets the same fraction of what it asked for, as far as the paydays before its due date
-// allow. `needs` are positions of requests, with the ones that are due first at the front.
+// and the fees allow. `needs` are positions of requests, with the ones that are due first at the
+// front.
 pub fn share_among(edit scheduler: Scheduler, needs: [Size]) {
   proved require are_flexible(scheduler.plan.budget, needs)
   claim keeps_bills(scheduler.plan, old scheduler.plan)
@@ -34,12 +35,18 @@ fn raise_together(edit scheduler: Scheduler, needs: [Size]) {
 
   top = needs.map(need => scheduler.plan.budget.requests[need].amount).max() else return
   var rising = copy needs, level: Amount = 0
-  while rising.map(need => scheduler.last_chance(need)).min() is some(soonest) {
+  while not rising.is_empty() {
     level = raise(edit scheduler, rising, level, top)
+    if level == top { return }
 
-    // The money has run out for the needs that must leave soonest. The others may still draw on
-    // later paydays.
-    rising.retain(need => scheduler.last_chance(need) > soonest)
+    // They can't all have more. Those that can, as by drawing on later paydays, go on together.
+    level += 1
+    var still_rising = List<Size>()
+    for need in rising {
+      if try_level(edit scheduler, [need], level, top) { still_rising.push(need) }
+    }
+
+    rising = still_rising
   }
 }
 
@@ -58,11 +65,16 @@ fn raise(edit scheduler: Scheduler, needs: [Size], from: Amount, top: PositiveAm
   claim keeps_bills(scheduler.plan, old scheduler.plan)
   claim scheduler.owns_up(old scheduler)
 
-  // Usually there's enough for everything or for nothing more.
   if from >= top or try_level(edit scheduler, needs, top, top) { return top }
-  if not try_level(edit scheduler, needs, from + 1, top) { return from }
 
-  var affordable: Amount = from + 1, too_high: Amount = top
+  // Often there's only a little more to give, and a refusal takes a whole search. So start small.
+  var affordable: Amount = from, stride = 1
+  while affordable + stride < top and try_level(edit scheduler, needs, affordable + stride, top) {
+    affordable += stride
+    stride *= 2
+  }
+
+  var too_high: Amount = min(affordable + stride, top)
   while too_high - affordable > 1 {
     middle = affordable + (too_high - affordable) / 2
     if try_level(edit scheduler, needs, middle, top) {

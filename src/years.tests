@@ -26,6 +26,9 @@ pub fn year_budget(seed: u64) -> Budget {
   )
 }
 
+// Four households with ten deadlines each have 11^4 drafts, and no such year has more.
+pub const exhaustive_width = 15_000
+
 fn any_household(edit rng: random.Rng) -> Household {
   var household = home(flat_fee: rng.below(15_00), days_to_arrive: u16(rng.below(6)))
   household.tariff.rate = [

@@ -64,20 +64,41 @@ fn raise(edit scheduler: Scheduler, needs: [Size], from: Amount, top: PositiveAm
   proved require are_flexible(scheduler.plan.budget, needs)
   claim keeps_bills(scheduler.plan, old scheduler.plan)
   claim scheduler.owns_up(old scheduler)
+  claim if result > from {
+    is_raised(scheduler.plan, old scheduler.plan, needs, result, top)
+  } else {
+    identical(scheduler.plan, old scheduler.plan)
+  }
 
   if from >= top or try_level(edit scheduler, needs, top, top) { return top }
 
   // Often there's only a little more to give, and a refusal takes a whole search. So start small.
   var affordable: Amount = from, stride = 1
   while affordable + stride < top and try_level(edit scheduler, needs, affordable + stride, top) {
+    invariant if affordable > from {
+      is_raised(scheduler.plan, old scheduler.plan, needs, affordable, top)
+    } else {
+      identical(scheduler.plan, old scheduler.plan)
+    }
+
+    proof shares_grow(scheduler.plan.budget, affordable, affordable + stride, top)
     affordable += stride
     stride *= 2
   }
 
   var too_high: Amount = min(affordable + stride, top)
   while too_high - affordable > 1 {
+    invariant if affordable > from {
+      is_raised(scheduler.plan, old scheduler.plan, needs, affordable, top)
+    } else {
+      identical(scheduler.plan, old scheduler.plan)
+    }
+
+    invariant affordable >= from
+
     middle = affordable + (too_high - affordable) / 2
     if try_level(edit scheduler, needs, middle, top) {
+      proof shares_grow(scheduler.plan.budget, affordable, middle, top)
       affordable = middle
     } else {
       too_high = middle
@@ -91,15 +112,46 @@ fn try_level(edit scheduler: Scheduler, needs: [Size], level: Amount, top: Posit
   proved require are_flexible(scheduler.plan.budget, needs)
   claim keeps_bills(scheduler.plan, old scheduler.plan)
   claim scheduler.owns_up(old scheduler)
+  claim if result {
+    is_raised(scheduler.plan, old scheduler.plan, needs, level, top)
+  } else {
+    identical(scheduler.plan, old scheduler.plan)
+  }
 
   var amounts = scheduler.amounts()
-  for need in needs {
+  for done, need in needs {
+    invariant amounts.size == scheduler.plan.promises.size
+    invariant every at, request in scheduler.plan.budget.requests {
+      had = amount_of(scheduler.plan.promises[at])
+      amounts[at]
+        == if needs[..done].has(at) { max(had, share_of(request.amount, level, top)) } else { had }
+    }
+
     share = scheduler.plan.budget.requests[need].amount.mul_div(level, top, :floor)
       else panic("a share is at most the whole")
     amounts[need] = max(amounts[need], share)
   }
 
   scheduler.try_amounts(amounts)
+}
+
+spec fn share_of(asked: Int, level: Int, top: PositiveAmount) -> Int { asked * level / top }
+
+proof fn shares_grow(budget: Budget, level: Amount, higher: Amount, top: PositiveAmount) {
+  require level <= higher
+  claim every request in budget.requests {
+    share_of(request.amount, level, top) <= share_of(request.amount, higher, top)
+  }
+}
+
+// Each of the needs has `level / top` of what it asked for, rounded down, unless it already had
+// more. No other request's amount has changed.
+spec fn is_raised(now: Plan, before: Plan, needs: [Size], level: Int, top: PositiveAmount) -> Bool {
+  identical(now.budget, before.budget) and every at, request in now.budget.requests {
+    had = amount_of(before.promises[at])
+    amount_of(now.promises[at])
+      == if needs.has(at) { max(had, share_of(request.amount, level, top)) } else { had }
+  }
 }
 
 pub spec fn are_flexible(budget: Budget, needs: [Size]) -> Bool {

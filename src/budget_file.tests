@@ -38,6 +38,10 @@ test "a request finds its household whatever the case of its name" {
   ]
 }
 
+test "any rank is read as it's written" (rank: Rank) {
+  expect read(sample.replace(`"rank": 2`, "\"rank\": {rank}")).requests[0].rank == rank
+}
+
 test "a rate allows for each currency's decimals, and her own currency needs none" {
   households = read(sample).households
   expect households[0].tariff.price(8_200_050) == Price { sent: 100_000, fee: 1_750 }

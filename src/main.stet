@@ -17,6 +17,13 @@ data Options {
 Options is cli.Cli { file as "FILE", width as "--width N" }
 
 fn main() -> u8 {
+  claim before planner.make_plan(planned, width) {
+    last budget_file.read returned entered
+      and identical(planned, entered)
+      and last cli.read<Options> returned chosen
+      and width == chosen.width
+  }
+
   // What's printed is the plan's report, and the warning if the search was cut short.
   claim before io.write_stdout(output) {
     last planner.make_plan returned made

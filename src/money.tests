@@ -24,3 +24,13 @@ test "an amount is written with its currency's decimals" {
   expect Currency { code: "JPY", decimals: 0 }.show(123_405) == "123,405 JPY"
   expect Currency { code: "KWD", decimals: 3 }.show(5) == "0.005 KWD"
 }
+
+// From ISO 4217. A code that's missed would make every figure in it 10 or 100 times off.
+test "each currency has its standard decimals" {
+  whole = "BIF CLP DJF GNF ISK JPY KMF KRW PYG RWF UGX VND VUV XAF XOF XPF"
+  for code in whole.words() { expect Currency.iso(code).decimals == 0 }
+  for code in "BHD IQD JOD KWD LYD OMR TND".words() { expect Currency.iso(code).decimals == 3 }
+  for code in "AED BDT EUR IDR INR MXN NGN PHP SAR USD".words() {
+    expect Currency.iso(code).decimals == 2
+  }
+}

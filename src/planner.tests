@@ -293,3 +293,21 @@ test "however narrow the search, a bill is paid if what she holds covers a trans
 // A new transfer may take over part of an earlier one. The exchange and the percent fee are then
 // each rounded up once more, and the fee is charged on that extra cent.
 const most_lost_to_rounding = 3
+
+test "money leaves as late as its transfer can, in the last transfer that's in time" (seed: u64) {
+  budget = years.year_budget(seed)
+  plan = make_plan(budget, width: each(1, default_width)).plan
+  for on, statement in plan.statements {
+    for transfer in statement.transfers {
+      var cannot_wait = false
+      for at, request in budget.requests {
+        promise = plan.promises[at] else continue
+        if request.household != transfer.household { continue }
+        if promise.payday < on { expect not model.arrives_in_time(budget, at, on) }
+        if promise.payday == on and years.last_payday(budget, at) == on { cannot_wait = true }
+      }
+
+      expect cannot_wait
+    }
+  }
+}

@@ -4,8 +4,10 @@ import time { Date }
 import ./budget { Budget, Household, Request }
 import ./ledger { Statement }
 import ./model
+import ./money { Amount, Decimals }
 import ./plan { Answer, Totals }
 import ./planner
+import ./years
 
 // The lines that haven't been read yet.
 type Page { lines: List<Text> }
@@ -181,8 +183,11 @@ test "the printed plan reads back as the plan, whatever decimals the currencies 
   }
 }
 
-test "any amount reads back as it was written" (amount: u64, decimals: u8) {
-  currency = Currency { code: "WAG", decimals: decimals % 4 }
-  written = Int(amount % 1_000_000_000_000_001)
-  expect units(currency.digits(written), currency) == written
+test "so does the plan for a whole year" (seed: u64, decimals: Decimals) {
+  expect_to_read_back(planner.make_plan(with_names(years.year_budget(seed), decimals)).plan)
+}
+
+test "any amount reads back as it was written" (amount: Amount, decimals: Decimals) {
+  currency = Currency { code: "WAG", decimals }
+  expect units(currency.digits(amount), currency) == amount
 }

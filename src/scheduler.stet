@@ -1,6 +1,6 @@
 // Finds paydays for the amounts that the planner wants to send.
 import ./budget { Budget }
-import ./ledger { Promise }
+import ./ledger { Promise, held_before }
 import ./money { Amount }
 import ./plan { Plan, is_possible }
 import ./search { Demand, Width }
@@ -68,7 +68,7 @@ pub spec fn fits_on_last_paydays(budget: Budget, amounts: [Amount]) -> Bool {
 }
 
 // For a request that has been given an amount.
-pub fn Scheduler.last_chance(self, request: Size) -> Size {
+fn Scheduler.last_chance(self, request: Size) -> Size {
   @last_chances[request] else panic("only a request that can be reached in time has an amount")
 }
 
@@ -131,6 +131,7 @@ pub fn Scheduler.cut_fees(edit self) {
     amount_of(@plan.promises[at]) == amount_of((old @plan.promises)[at])
   }
 
+  claim left_over(@plan) >= left_over(old @plan)
   claim if @is_exhaustive {
     last search.cheapest_timetable returned finding and finding.is_exhaustive
   }
@@ -146,6 +147,8 @@ pub fn Scheduler.cut_fees(edit self) {
     @plan = before
   }
 }
+
+spec fn left_over(plan: Plan) -> Int { held_before(plan.statements, plan.statements.size) }
 
 fn Scheduler.demands(self, amounts: [Amount]) -> List<Demand> {
   var demands = List<Demand>()

@@ -21,7 +21,8 @@ pub fn share_among(edit scheduler: Scheduler, needs: [Size]) {
 
   raise_together(edit scheduler, admitted)
 
-  // What can't be split evenly also goes to the first in line.
+  // A search that was cut short may have stopped a need too soon. It gets one more try, before the
+  // lower ranks have their turn.
   for need in admitted {
     asked = scheduler.plan.budget.requests[need].amount
     _ = raise(edit scheduler, [need], from: amount_of(scheduler.plan.promises[need]), top: asked)

@@ -1,6 +1,6 @@
 #!/bin/sh
 # Plans two years of weekly pay for 10 households and 300 requests with the built program, and checks
-# the printed plan's arithmetic and dates.
+# the printed plan's arithmetic, prices and dates.
 set -e
 
 awk '
@@ -27,8 +27,14 @@ tr -d ',.:' < plan.txt | awk '
 function check(holds, rule) { if (!holds) { print rule ": " $0; failed = 1 } }
 $2 == "paid" { held += $3 - $5; split("", seen) }
 $1 == "Send" { held -= $2 + $4; sent += $2; fees += $4; check(!seen[$7]++, "two transfers to one household") }
+$1 == "Send" {
+  home = substr($7, 2)
+  check($2 == int(($8 * 100 + 5624) / 5625), "wrong exchange")
+  check($4 == (2 + home) * 100 + int(($2 * (home % 2) + 99) / 100), "wrong fee")
+}
 $1 == "Hold" { check($2 == held && held >= 0, "the payday is out of balance") }
 $4 == "by" { answers++ }
+$6 == "PART" { check(substr($1, 2) % 3 == 0, "a bill is paid in part") }
 /arrives on/ { met++; check($NF <= $5, "it arrives late") }
 $1 == "Sent" { check($2 == sent, "wrong total") }
 $1 == "Fees" { check($2 == fees, "wrong total") }

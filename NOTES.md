@@ -7,6 +7,9 @@
   medicine entered as a flexible need of rank 1. A need that mustn't wait should be entered as a bill.
 - **Is a bill that misses its deadline paid late?** Not here. It's shown as unmet, and its money goes
   to others. She is given a later date that the leftovers could meet, but the plan doesn't send it.
+- **Should a later offer join another transfer?** Not here. Each is priced as a transfer of its own, even
+  on a payday when the plan or another offer sends to that household. Rule 6 covers the plan alone.
+  Joining them would save a fee, and might allow an earlier date.
 - **Can an exchange rate change during the plan?** Not here. Each currency has one assumed rate.
 
 ## Rules that must always hold

@@ -37,6 +37,7 @@ Dates and amounts are only as good as the rates and delivery times that she assu
 ## The budget file
 
 The command reads JSON from a file or standard input, as in [examples/family.json](examples/family.json).
+[examples/dong.json](examples/dong.json) has currencies with different decimals.
 
 | Field | Meaning |
 |-|-|
@@ -53,7 +54,7 @@ The ways to combine transfers multiply quickly, so the search keeps the best 500
 `--width N` says. That's usually all of them for a year with a few households and a few dozen
 requests, which takes well under a second. When it isn't, the plan says so: its promises still hold,
 but a wider search might save fees and meet more. Two years with 10 households and 300 requests take
-about 12 seconds, and less with a smaller width.
+about 10 seconds, and less with a smaller width.
 
 ## The library
 
@@ -77,24 +78,47 @@ gives the later dates, and `report.text(plan)` is what the command prints.
 
 ## What's proved, and what's tested
 
-Proved of every plan that the library returns:
+Proved of every plan that the library returns, at any width:
 
 - On each payday, what she held and what she's paid equal what she keeps, sends, pays in fees and still
   holds, which is never negative. So her own money is never touched, and the totals equal her income.
 - A bill gets its whole amount by its due date, or nothing. A flexible need never gets more than it asked
   for, and never gets it late.
-- When a bill is decided, only bills of its rank or higher have been given money, and no later step
-  changes what it gets.
+- When a bill is decided, only the bills ahead of it have been given money, and no later step changes
+  what it gets.
+- A bill is funded if she could pay it and the funded bills ahead of it by sending each on its last
+  payday. One that fits only if something is sent early to save a fee is only tested.
 - A household gets at most one transfer on a payday. That delivers all it was promised from that payday,
   at its rate and with its fees.
-- The date in an answer is the day on which that request's transfer arrives.
-- She could pay for all the later offers together from the leftovers, and each one's date is the day
-  its transfer would arrive.
+- The date in an answer is the day on which that request's transfer arrives. "No payday is soon enough"
+  is the answer just when that's so.
+- A later offer is for just what the request lacks. Its date is the day its transfer would arrive, and
+  is the earliest after the due date that the leftovers allow, after the offers ahead of it. A short
+  request has one offer if there's such a date. She could pay for all the offers together.
+- Flexible needs that are raised together get the same fraction, rounded down, unless one already had
+  more. Which needs rise together, and how far, is only tested.
+- If any search reports that it gave up early with nothing found, or the last one for fees reports
+  being cut short at all, the plan is marked and the command's output ends with the warning. That a
+  search reports this truthfully is only tested.
 
-A plan that sent nothing would meet those too. That it sends all it can is only tested, on small
-budgets, against a model that tries every payday for every request: a bill is unmet only if it can't be
-paid with those ahead of it, a flexible need gets all that's left for it, and no choice of paydays costs
-less. Another test removes the lower ranks, and expects no higher bill's fate to change.
+Only tested:
 
-Equal shares within a rank, the amounts and earliest dates of offers, reading the file and printing the
-plan are only tested. Overflow and indexes are checked at run time where they aren't proved.
+- **That the plan sends all it can, for the least in fees.** Unless the search says it was cut short, a
+  bill is unmet only if it can't be paid with those ahead of it, and no other transfers cost less. One
+  model tries every payday for every request, on budgets of up to 4 paydays and 7 requests. A second
+  tries every way of combining transfers, on years of up to 52 paydays, 4 households and 40 requests.
+  Both keep to NOTES.md's rule that a request takes the last transfer in time for it. Breaking that rule
+  could save a few cents of rounding.
+- **That a narrow search refuses no bill which her leftovers cover,** with three cents to spare for
+  rounding. Another test removes the lower ranks, and expects no higher bill's fate to change.
+- **Equal shares.** By the same models, a flexible need gets all that's left for it, and at least any
+  fraction that its whole rank could have. Apart from a few cents, it never goes short because another
+  of its rank has a larger fraction. With the search cut short, shares may be less even.
+- **The printed plan.** The command is proved to print the report of the plan for the budget that it
+  read, but the report's figures aren't proved. Tests read generated plans back from their text, with
+  currencies of 0 to 3 decimals, and expect every figure, name and date of the plan and its offers.
+- **Reading the file,** for each mix of decimals. The proofs start from the budget that was read.
+
+Overflow and indexes are checked at run time where they aren't proved, and the proofs don't cover a call
+that panics or never ends. The plan's rules on money and deadlines hold because every change that the
+planner proposes is checked first. That check is proved to accept just the changes that keep them.

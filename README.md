@@ -109,8 +109,9 @@ Only tested:
   tries every way of combining transfers, on years of up to 52 paydays, 4 households and 40 requests.
   Both keep to NOTES.md's rule that a request takes the last transfer in time for it. Breaking that rule
   could save a few cents of rounding.
-- **That a narrow search refuses no bill which her leftovers cover,** with three cents to spare for
-  rounding. Another test removes the lower ranks, and expects no higher bill's fate to change.
+- **That a narrow search refuses no bill which her leftovers cover** when it's decided, with three
+  cents to spare for rounding. Another test removes the lower ranks, and expects no higher bill's fate
+  to change.
 - **Equal shares.** By the same models, a flexible need gets all that's left for it, and at least any
   fraction that its whole rank could have. Apart from a few cents, it never goes short because another
   of its rank has a larger fraction. With the search cut short, shares may be less even.

@@ -79,8 +79,6 @@ fn check_wages(paydays: [Payday]) {
     invariant income == paydays[..at].sum(each => each.pay) and spare == spare_from(paydays[..at])
     invariant every count in 0..=at { spare_from(paydays[..count]) >= 0 }
 
-    prove spare_from(paydays[..at + 1]) == spare + payday.pay - payday.keep
-
     income = Amount.of(income + payday.pay) else fail BudgetError.too_much_income
     spare += payday.pay - payday.keep
     if spare < 0 { fail BudgetError.cannot_live(on: payday.date, short: -spare) }

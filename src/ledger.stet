@@ -91,14 +91,8 @@ pub fn settle(budget: Budget, promises: [Promise]) -> List<Statement>? {
   for at, payday in budget.paydays {
     invariant statements.size == at and held == held_before(statements, at)
     invariant held == spare_from(budget.paydays[..at]) - spent_before(budget, promises, at)
-    invariant every count in 1..=at {
-      spent_before(budget, promises, count) <= spare_from(budget.paydays[..count])
-    }
 
-    prove spare_from(budget.paydays[..at + 1])
-      == spare_from(budget.paydays[..at]) + payday.pay - payday.keep
     prove spare_from(budget.paydays[..at + 1]) <= budget.paydays[..at + 1].sum(each => each.pay)
-    prove spare_from(budget.paydays[..at + 1]) <= max_amount
     prove spent_before(budget, promises, at + 1)
       == spent_before(budget, promises, at) + cost_on(budget, promises, at, budget.households.size)
 

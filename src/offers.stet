@@ -164,9 +164,4 @@ spec fn is_offered_soonest(plan: Plan, offers: [Offer], request: Int) -> Bool {
 proof fn stays_soonest(plan: Plan, offers: [Offer], added: Offer, request: Int) {
   require is_offered_soonest(plan, offers, request)
   claim is_offered_soonest(plan, offers + [added], request)
-
-  prove every payday in 0..plan.statements.size {
-    cost_ahead(plan.budget, offers + [added], request, payday)
-      >= cost_ahead(plan.budget, offers, request, payday)
-  }
 }

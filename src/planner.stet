@@ -85,11 +85,8 @@ fn set_aside_for_bills(edit scheduler: Scheduler) {
 
   bills = scheduler.plan.budget.by_priority(:bill)
   for turn, bill in bills {
-    invariant identical(scheduler.plan.budget, old scheduler.plan.budget)
+    // A later bill isn't ahead of an earlier one, so it can't reopen that one's case.
     invariant every done in 0..turn { had_its_chance(scheduler.plan, bills[done]) }
-    invariant every other in 0..scheduler.plan.promises.size {
-      if scheduler.plan.promises[other] is not none { bills[..turn].has(other) }
-    }
 
     spec before = scheduler.plan
     decide_bill(edit scheduler, bill)

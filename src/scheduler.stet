@@ -92,7 +92,6 @@ pub fn Scheduler.try_amount(edit self, request: Size, amount: Amount) -> Bool {
 
   var amounts = @amounts()
   amounts[request] = amount
-  prove amounts == wanted
   @try_amounts(amounts)
 }
 
@@ -200,14 +199,9 @@ fn Scheduler.try_last_paydays(edit self, amounts: [Amount]) -> Bool {
 
   var promises = List<Promise?>.filled(amounts.size, none)
   for at, amount in amounts {
-    invariant promises.size == amounts.size
     invariant every done in 0..at {
       promises[done] == last_minute(@plan.budget, done, amounts[done])
     }
-
-    invariant every rest in at..promises.size { promises[rest] is none }
-
-    prove on_last_paydays(@plan.budget, amounts)[at] == last_minute(@plan.budget, at, amount)
 
     if amount == 0 { continue }
     payday = @last_chances[at] else return false

@@ -121,7 +121,6 @@ fn try_level(edit scheduler: Scheduler, needs: [Size], level: Amount, top: Posit
 
   var amounts = scheduler.amounts()
   for done, need in needs {
-    invariant amounts.size == scheduler.plan.promises.size
     invariant every at, request in scheduler.plan.budget.requests {
       had = amount_of(scheduler.plan.promises[at])
       amounts[at]

@@ -35,6 +35,18 @@ test "money that's held for a later bill isn't offered" {
   expect offered(weekly(), [bill(60, due: 3), bill(120, due: 17, rank: 2)]) == [(0, 60, day(24))]
 }
 
+test "an offer needs no second fee on a payday that already has a transfer to its household" {
+  requests = [bill(100, due: 3), bill(200, due: 10, rank: 2)]
+  expect offered([payday(1, 50), payday(8, 255)], requests) == [(0, 100, day(10))]
+  expect offered([payday(1, 50), payday(8, 254)], requests) == []
+}
+
+test "two offers to one household on one payday share a fee" {
+  requests = [bill(100, due: 3), bill(100, due: 3)]
+  expect offered([payday(1, 0), payday(8, 205)], requests) == [(0, 100, day(10)), (1, 100, day(10))]
+  expect offered([payday(1, 0), payday(8, 204)], requests) == [(0, 100, day(10))]
+}
+
 test "no date is offered past the end of the calendar" {
   last = Payday { date: Date { year: 9999, month: 12, day: 31 }, pay: 50, keep: 0 }
   expect offered([last], [bill(10, due: 3)]) == []

@@ -1,7 +1,7 @@
 // Later dates for what the plan can't send in time, so that "no" can come with "but I could by…".
 import time { Date }
 import ./budget { Budget }
-import ./money { Amount, PositiveAmount, Price }
+import ./money { Amount, PositiveAmount, Price, Tariff }
 import ./plan { Plan }
 
 // A transfer of its own for all that a request still lacks. It isn't part of the plan, and would be
@@ -17,7 +17,7 @@ pub fn late_offers(plan: Plan) -> List<Offer> {
   }
 
   claim every offer in result {
-    is_truthful(offer, plan.budget) and makes_up_the_rest(offer, plan)
+    is_truthful(offer, plan, result) and makes_up_the_rest(offer, plan)
   }
 
   // They're in order of priority, so no request has two.
@@ -51,7 +51,7 @@ pub fn late_offers(plan: Plan) -> List<Offer> {
       cost_ahead(plan.budget, offers, request, payday) == cost_by(offers, payday)
     }
 
-    offer = first_offer(plan, request, spare) else continue
+    offer = first_offer(plan, offers, request, spare) else continue
     spec before = offers
     for payday in offer.payday..spare.size { spare[payday] -= offer.price.total() }
     offers.push(offer)
@@ -68,15 +68,16 @@ pub fn late_offers(plan: Plan) -> List<Offer> {
   offers
 }
 
-fn first_offer(plan: Plan, request: Size, spare: [Amount]) -> Offer? {
+fn first_offer(plan: Plan, ahead: [Offer], request: Size, spare: [Amount]) -> Offer? {
   proved require request < plan.promises.size, spare.size == plan.statements.size
   claim if result is some(offer) {
-    offer.request == request and is_truthful(offer, plan.budget) and makes_up_the_rest(offer, plan)
+    offer.request == request and is_truthful(offer, plan, ahead) and makes_up_the_rest(offer, plan)
   }
 
   claim every payday in 0..spare.size {
-    if is_late_chance(plan, request, payday)
-        and every later in payday..spare.size { cost_of_the_rest(plan, request) <= spare[later] } {
+    if is_late_chance(plan, request, payday) and every later in payday..spare.size {
+      cost_of_the_rest(plan, ahead, request, payday) <= spare[later]
+    } {
       result is some(offer) and offer.payday <= payday
     }
   }
@@ -99,11 +100,33 @@ spec fn cost_by(offers: [Offer], payday: Int) -> Int {
   offers.sum(offer => if offer.payday <= payday { offer.price.sent + offer.price.fee } else { 0 })
 }
 
+// The plan, or an offer ahead of this request, already sends to its household on this payday.
+spec fn can_join(plan: Plan, offers: [Offer], request: Int, payday: Int) -> Bool {
+  asked = plan.budget.requests.get(request) else return false
+  (any promise in plan.promises {
+    promise is some(planned) and planned.payday == payday and planned.household == asked.household
+  })
+    or any offer in offers {
+      plan.budget.is_ahead(offer.request, request)
+        and offer.payday == payday
+        and plan.budget.requests[offer.request].household == asked.household
+    }
+}
+
+// A household's flat fee is paid just once on a payday.
+spec fn tariff_on(plan: Plan, offers: [Offer], request: Int, payday: Int) -> Tariff {
+  require 0 <= request < plan.budget.requests.size
+
+  tariff = plan.budget.households[plan.budget.requests[request].household].tariff
+  if can_join(plan, offers, request, payday) { Tariff { ..tariff, flat_fee: 0 } } else { tariff }
+}
+
 // The offer has its household's price, and the date on which that payday's transfer would arrive.
-spec fn is_truthful(offer: Offer, budget: Budget) -> Bool {
+spec fn is_truthful(offer: Offer, plan: Plan, offers: [Offer]) -> Bool {
+  budget = plan.budget
   if offer.request >= budget.requests.size or offer.payday >= budget.paydays.size { return false }
   household = budget.households[budget.requests[offer.request].household]
-  household.tariff.charges(offer.price, offer.amount)
+  tariff_on(plan, offers, offer.request, offer.payday).charges(offer.price, offer.amount)
     and offer.arrives.day_number()
       == budget.paydays[offer.payday].date.day_number() + household.days_to_arrive
 }
@@ -129,9 +152,9 @@ spec fn is_late_chance(plan: Plan, request: Int, payday: Int) -> Bool {
     and wages.date.plus_days(plan.budget.households[asked.household].days_to_arrive) is not none
 }
 
-spec fn cost_of_the_rest(plan: Plan, request: Int) -> Int {
-  asked = plan.budget.requests.get(request) else return 0
-  plan.budget.households[asked.household].tariff.cost(lacks(plan, request))
+spec fn cost_of_the_rest(plan: Plan, offers: [Offer], request: Int, payday: Int) -> Int {
+  if not (0 <= request < plan.budget.requests.size) { return 0 }
+  tariff_on(plan, offers, request, payday).cost(lacks(plan, request))
 }
 
 // What the offers to those ahead of this request would have cost by a payday.
@@ -146,7 +169,8 @@ spec fn cost_ahead(budget: Budget, offers: [Offer], request: Int, payday: Int) -
 // From this payday on, the leftovers cover the rest of this request, and the offers ahead of it.
 spec fn has_room(plan: Plan, offers: [Offer], request: Int, payday: Int) -> Bool {
   every later in max(payday, 0)..plan.statements.size {
-    cost_of_the_rest(plan, request) + cost_ahead(plan.budget, offers, request, later)
+    cost_of_the_rest(plan, offers, request, payday)
+        + cost_ahead(plan.budget, offers, request, later)
       <= plan.statements[later].held
   }
 }
@@ -160,8 +184,8 @@ spec fn is_offered_soonest(plan: Plan, offers: [Offer], request: Int) -> Bool {
   }
 }
 
-// One more offer can only leave less room for the others.
+// An offer makes no difference to the requests that are ahead of it.
 proof fn stays_soonest(plan: Plan, offers: [Offer], added: Offer, request: Int) {
-  require is_offered_soonest(plan, offers, request)
+  require is_offered_soonest(plan, offers, request), plan.budget.is_ahead(request, added.request)
   claim is_offered_soonest(plan, offers + [added], request)
 }

@@ -1,6 +1,8 @@
 import ./budget { Payday, Request }
+import ./model
 import ./planner
 import ./samples { bill, budget_of, day, home, need, payday }
+import ./years
 
 fn weekly() -> List<Payday> {
   [payday(1, 50), payday(8, 50), payday(15, 50), payday(22, 50)]
@@ -50,4 +52,30 @@ test "two offers to one household on one payday share a fee" {
 test "no date is offered past the end of the calendar" {
   last = Payday { date: Date { year: 9999, month: 12, day: 31 }, pay: 50, keep: 0 }
   expect offered([last], [bill(10, due: 3)]) == []
+}
+
+// A part that's priced by itself may round up its exchange and its percent fee, and pay that fee on
+// the extra cent.
+const most_lost_to_rounding = 3
+
+test "all that goes to a household on a payday is quoted at the cost of one transfer" (seed: u64) {
+  for budget in [model.small_budget(seed), years.year_budget(seed)] {
+    plan = planner.make_plan(budget).plan
+    late = late_offers(plan)
+    for on, statement in plan.statements {
+      for household, recipient in budget.households {
+        planned = statement.transfers.filter(transfer => transfer.household == household)
+        added = late.filter(offer => {
+          offer.payday == on and budget.requests[offer.request].household == household
+        })
+
+        if added.is_empty() { continue }
+        amount = planned.sum(transfer => transfer.delivers) + added.sum(offer => offer.amount)
+        quoted =
+          planned.sum(transfer => transfer.price.total()) + added.sum(offer => offer.price.total())
+        excess = quoted - model.transfer_cost(recipient.tariff, amount)
+        expect 0 <= excess <= most_lost_to_rounding * (planned.size + added.size - 1)
+      }
+    }
+  }
 }

@@ -7,9 +7,6 @@
   medicine entered as a flexible need of rank 1. A need that mustn't wait should be entered as a bill.
 - **Is a bill that misses its deadline paid late?** Not here. It's shown as unmet, and its money goes
   to others. She is given a later date that the leftovers could meet, but the plan doesn't send it.
-- **Should a later offer join another transfer?** Not here. Each is priced as a transfer of its own, even
-  on a payday when the plan or another offer sends to that household. Rule 6 covers the plan alone.
-  Joining them would save a fee, and might allow an earlier date.
 - **Can an exchange rate change during the plan?** Not here. Each currency has one assumed rate.
 
 ## Rules that must always hold
@@ -40,7 +37,10 @@
 - A budget is refused if her wages so far don't cover her own costs on some payday.
 - An amount, her whole income and all that one household asks for are each at most 10^15 of the
   currency's smallest unit.
-- A later date is offered only for all that a request still lacks, priced as a transfer of its own.
-  Bills have first call on the leftovers, and then flexible needs, each by rank.
+- A later date is offered only for all that a request still lacks. Bills have first call on the
+  leftovers, and then flexible needs, each by rank.
+- An offer joins the transfer that the plan, or an offer ahead of it, makes to its household on that
+  payday, and then has no flat fee. Its exchange and percent fee are rounded up by themselves. If she
+  drops the offer that it joins, it needs the flat fee that she saved there.
 - In a file, a household's name matches whatever its case and the spaces around it. An amount with
   more decimals than its currency has is refused, and so is a field that isn't known.

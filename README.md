@@ -29,7 +29,7 @@ Rosa
    asked for, as far as their due dates and the fees allow.
 4. Transfers to one household are combined to cost the least.
 5. Whatever falls short gets a later date, if the leftovers can cover it. That's only an offer: the
-   money stays in her leftovers.
+   money stays in her leftovers. If that payday has a transfer to the household, the offer joins it.
 
 Dates and amounts are only as good as the rates and delivery times that she assumes.
 [NOTES.md](NOTES.md) has the finer rules and the open questions.
@@ -95,6 +95,8 @@ Proved of every plan that the library returns, at any width:
 - A later offer is for just what the request lacks. Its date is the day its transfer would arrive, and
   is the earliest after the due date that the leftovers allow, after the offers ahead of it. A short
   request has one offer if there's such a date. She could pay for all the offers together.
+- An offer has no flat fee just when the plan, or an offer ahead of it, already sends to its household
+  on that payday. That it names the right transfer to join is only tested.
 - Flexible needs that are raised together get the same fraction, rounded down, unless one already had
   more. Which needs rise together, and how far, is only tested.
 - If any search reports that it gave up early with nothing found, or the last one for fees reports

@@ -56,6 +56,16 @@ test "a name can't forge a line of the plan" {
   expect not report_for(family.replace(each("Roof", "Rosa"), `x\nSend 900`)).contains("\nSend 900")
 }
 
+test "an offer that joins a transfer says which, and the name can't forge a line" {
+  source = family
+    .replace(`"flexible", "rank": 5`, `"bill", "rank": 5`)
+    .replace(`60000, "due": "2027-02-20"`, `1000, "due": "2027-01-10"`)
+    .replace("Medicine", `x\nSend 900`)
+  expect report_for(source).contains(
+    "1,000.00 PHP could arrive on 2027-01-17 (add 17.78 + 0.00 fee to the transfer for x\u{FFFD}Send 900 on 2027-01-15)"
+  )
+}
+
 test "a damaged budget is planned or refused, and never panics" (position: u16, new_byte: u8?) {
   var source = copy family.bytes
   at = Int(position) % source.size

@@ -1,12 +1,19 @@
 // Later dates for what the plan can't send in time, so that "no" can come with "but I could by…".
 import time { Date }
 import ./budget { Budget }
-import ./money { Amount, PositiveAmount, Price, Tariff }
+import ./money { Amount, PositiveAmount, Price, Tariff, max_amount }
 import ./plan { Plan }
 
-// A transfer of its own for all that a request still lacks. It isn't part of the plan, and would be
-// paid from the plan's leftovers.
-pub data Offer { request: Size, amount: PositiveAmount, payday: Size, arrives: Date, price: Price }
+// All that a request still lacks. It isn't part of the plan, and would be paid from the plan's
+// leftovers. If it `joins` the transfer for another request, its price has no flat fee.
+pub data Offer {
+  request: Size,
+  amount: PositiveAmount,
+  payday: Size,
+  arrives: Date,
+  price: Price,
+  joins: Size?,
+}
 
 // Gives each short request the first date after its deadline that the leftovers can meet, in order
 // of priority. A request that they can't cover has no offer.
@@ -70,6 +77,7 @@ pub fn late_offers(plan: Plan) -> List<Offer> {
 
 fn first_offer(plan: Plan, ahead: [Offer], request: Size, spare: [Amount]) -> Offer? {
   proved require request < plan.promises.size, spare.size == plan.statements.size
+  proved require every offer in ahead { plan.budget.is_ahead(offer.request, request) }
   claim if result is some(offer) {
     offer.request == request and is_truthful(offer, plan, ahead) and makes_up_the_rest(offer, plan)
   }
@@ -82,15 +90,52 @@ fn first_offer(plan: Plan, ahead: [Offer], request: Size, spare: [Amount]) -> Of
     }
   }
 
+  for payday in 0..spare.size {
+    offer = offer_on(plan, ahead, request, payday) else continue
+    if spare[payday..].all(held => held >= offer.price.total()) { return offer }
+  }
+
+  none
+}
+
+// What it would take to send the rest of the request late, on this payday.
+fn offer_on(plan: Plan, ahead: [Offer], request: Size, payday: Size) -> Offer? {
+  proved require request < plan.promises.size, payday < plan.statements.size
+  proved require every offer in ahead { plan.budget.is_ahead(offer.request, request) }
+  spec cost = cost_of_the_rest(plan, ahead, request, payday)
+  claim if result is some(offer) {
+    offer.request == request
+      and offer.payday == payday
+      and offer.price.sent + offer.price.fee == cost
+      and is_truthful(offer, plan, ahead)
+      and makes_up_the_rest(offer, plan)
+  } else {
+    not is_late_chance(plan, request, payday) or cost > max_amount
+  }
+
   asked = plan.budget.requests[request]
+  if plan.budget.is_in_time(payday, asked) { return none }
   amount = try PositiveAmount.of(asked.amount - (plan.promises[request]?.amount else 0))
   household = plan.budget.households[asked.household]
-  price = try household.tariff.price(amount)
-  for payday, wages in plan.budget.paydays {
-    if plan.budget.is_in_time(payday, asked) { continue }
-    if spare[payday..].any(held => held < price.total()) { continue }
-    arrives = try wages.date.plus_days(household.days_to_arrive)
-    return Offer { request, amount, payday, arrives, price }
+  arrives = try plan.budget.paydays[payday].date.plus_days(household.days_to_arrive)
+
+  joins = request_sent_to(plan, ahead, asked.household, payday)
+  tariff = if joins is none { household.tariff } else { Tariff { ..household.tariff, flat_fee: 0 } }
+  prove (joins is not none) == can_join(plan, ahead, request, payday)
+  prove tariff == tariff_on(plan, ahead, request, payday)
+  Offer { request, amount, payday, arrives, price: try tariff.price(amount), joins }
+}
+
+// A request whose money goes to this household on this payday, by the plan or else by an offer.
+fn request_sent_to(plan: Plan, offers: [Offer], household: Size, payday: Size) -> Size? {
+  for request, promise in plan.promises {
+    if promise?.household == household and promise?.payday == payday { return request }
+  }
+
+  for offer in offers {
+    if plan.budget.requests[offer.request].household == household and offer.payday == payday {
+      return offer.request
+    }
   }
 
   none
@@ -127,6 +172,7 @@ spec fn is_truthful(offer: Offer, plan: Plan, offers: [Offer]) -> Bool {
   if offer.request >= budget.requests.size or offer.payday >= budget.paydays.size { return false }
   household = budget.households[budget.requests[offer.request].household]
   tariff_on(plan, offers, offer.request, offer.payday).charges(offer.price, offer.amount)
+    and (offer.joins is not none) == can_join(plan, offers, offer.request, offer.payday)
     and offer.arrives.day_number()
       == budget.paydays[offer.payday].date.day_number() + household.days_to_arrive
 }

@@ -49,6 +49,16 @@ test "two offers to one household on one payday share a fee" {
   expect offered([payday(1, 0), payday(8, 204)], requests) == [(0, 100, day(10))]
 }
 
+test "an offer names the transfer that it joins, which is the plan's if there is one" {
+  requests = [bill(100, due: 3), bill(100, due: 3), bill(200, due: 10, rank: 2)]
+  paydays = [payday(1, 0), payday(8, 500)]
+  with_planned = planner.make_plan(budget_of(paydays, [home(5)], requests)).plan
+  expect late_offers(with_planned).map(offer => offer.joins) == [2, 2]
+
+  alone = planner.make_plan(budget_of(paydays, [home(5)], requests[..2])).plan
+  expect late_offers(alone).map(offer => offer.joins) == [none, 0]
+}
+
 test "no date is offered past the end of the calendar" {
   last = Payday { date: Date { year: 9999, month: 12, day: 31 }, pay: 50, keep: 0 }
   expect offered([last], [bill(10, due: 3)]) == []

@@ -67,8 +67,15 @@ fn answer_text(plan: Plan, request: Size, currency: Currency) -> Text {
 }
 
 fn offer_text(plan: Plan, offer: Offer, currency: Currency) -> Text {
+  price = price_text(offer.price, plan.budget.currency)
+  action = if offer.joins is some(other) {
+    "add {price} to the transfer for {printable(plan.budget.requests[other].name)}"
+  } else {
+    "send {price}"
+  }
+
   "If it can wait, {currency.show(offer.amount)} could arrive on {offer.arrives} "
-    + "(send {price_text(offer.price, plan.budget.currency)} on {plan.budget.paydays[offer.payday].date})"
+    + "({action} on {plan.budget.paydays[offer.payday].date})"
 }
 
 fn totals_section(plan: Plan) -> Text {

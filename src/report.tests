@@ -44,6 +44,10 @@ fn price(sent: Str, fee: Str, wages: Currency) -> Price {
   Price { sent: units(sent, wages), fee: units(fee, wages) }
 }
 
+fn request_named(name: Str, budget: Budget) -> Size {
+  budget.requests.find_where(request => request.name == name) else panic("what is {name}?")
+}
+
 // What she's told to do, and on which payday she's told to send each request's money.
 data Instructions { statements: List<Statement>, paydays: List<Int?> }
 
@@ -69,8 +73,7 @@ fn Page.instructions(edit self, budget: Budget) -> Instructions {
       })
 
       for purpose in purposes.split_text(", ") {
-        at = budget.requests.find_where(request => request.name == purpose)
-          else panic("what is {purpose}?")
+        at = request_named(purpose, budget)
         expect budget.requests[at].household == household and paydays[at] is none
         paydays[at] = on
       }
@@ -117,9 +120,11 @@ fn Page.answer(edit self, request: Request, currency: Currency) -> Answer {
 }
 
 fn Page.offer(edit self, budget: Budget, request: Int, currency: Currency) -> Offer? {
-  [amount, arrives, sent, fee, leaves] = try @next_if(
-    "    If it can wait, # {currency.code} could arrive on # (send # + # fee on #)"
-  ) else panic("the pattern has five fields")
+  start = "    If it can wait, # {currency.code} could arrive on #"
+  var fields = try (@next_if("{start} (send # + # fee on #)")
+    else @next_if("{start} (add # + # fee to the transfer for # on #)"))
+  joins = if fields.size == 6 { some(request_named(fields.remove(4), budget)) } else { none }
+  [amount, arrives, sent, fee, leaves] = fields else panic("five fields are left")
   Offer {
     request,
     amount: units(amount, currency),
@@ -127,6 +132,7 @@ fn Page.offer(edit self, budget: Budget, request: Int, currency: Currency) -> Of
       else panic("{leaves} is no payday"),
     arrives: date(arrives),
     price: price(sent, fee, budget.currency),
+    joins,
   }
 }
 

@@ -1,0 +1,36 @@
+// Uses the library as another project would. From this folder, only what it exports can be seen.
+import sendhome { Budget, Currency, Household, Payday, Rate, Request, Tariff }
+import time { Date }
+
+const family: Str = embed "../examples/family.json"
+const family_plan: Str = embed "../examples/family.txt"
+
+test "a caller can read a budget, plan it and get what the command prints" {
+  budget = sendhome.read_budget(family)
+  proposal = sendhome.make_plan(budget)
+  expect proposal.is_exhaustive and sendhome.report_text(proposal.plan) == family_plan
+  expect not sendhome.make_plan(budget, width: 1).is_exhaustive
+  expect sendhome.read_budget("") fails sendhome.Invalid { .. }
+}
+
+fn january(day: u8) -> Date { Date { year: 2027, month: 1, day } }
+
+test "a caller can build a budget, and get its answers, transfers, totals and offers" {
+  dollars = Currency.iso("USD")
+  tariff = Tariff { rate: Rate { sent: 1, received: 1 }, flat_fee: 5 }
+  budget = Budget.new(
+    dollars,
+    [
+      Payday { date: january(1), pay: 100, keep: 40 },
+      Payday { date: january(8), pay: 100, keep: 40 },
+    ],
+    [Household { name: "Nanay", currency: dollars, tariff }],
+    [Request { name: "Food", household: 0, kind: :flexible, rank: 1, amount: 80, due: january(2) }],
+  )
+
+  plan = sendhome.make_plan(budget).plan
+  expect plan.answer(0) == :in_part(55, january(1))
+  expect plan.statements[0].transfers.map(transfer => transfer.price.total()) == [60]
+  expect plan.totals().left_over == 60
+  expect sendhome.late_offers(plan).map(offer => offer.arrives) == [january(8)]
+}

@@ -58,23 +58,25 @@ about 10 seconds, and less with a smaller width.
 
 ## The library
 
-It uses no files or clock. Amounts are whole numbers of a currency's smallest unit. Get a budget from
-`Budget.new` or `budget_file.read`, and pass it to `planner.make_plan`. From a module in src/:
+It uses no files or clock. Amounts are whole numbers of a currency's smallest unit. Add it to a project
+with `stet add FOLDER me/sendhome`. Get a budget from `Budget.new` or `read_budget`, and pass it to
+`make_plan`:
 
 ```stet
 import io
-import ./budget_file
-import ./planner
+import me/sendhome
 
 fn main() {
-  budget = budget_file.read(io.read("examples/family.json"))
-  plan = planner.make_plan(budget).plan
+  budget = sendhome.read_budget(io.read("family.json"))
+  plan = sendhome.make_plan(budget).plan
   for at, request in budget.requests { Console.print("{request.name}: {plan.answer(at)}") }
 }
 ```
 
-`plan.statements` has each payday's transfers, `plan.totals()` adds them up, `offers.late_offers(plan)`
-gives the later dates, and `report.text(plan)` is what the command prints.
+`plan.statements` has each payday's transfers, `plan.totals()` adds them up, `late_offers(plan)` gives
+the later dates, and `report_text(plan)` is the plan as the command prints it. That text has no warning
+of a search that was cut short, so look at `is_exhaustive` in what `make_plan` returns.
+[sendhome.stet](sendhome.stet) has all that a caller can use.
 
 ## What's proved, and what's tested
 

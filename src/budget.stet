@@ -56,7 +56,7 @@ pub fn Budget.new(
   take paydays: List<Payday>,
   take households: List<Household>,
   take requests: List<Request>,
-) -> Budget {
+) -> Budget fails BudgetError {
   for at in 1..paydays.size {
     if paydays[at - 1].date >= paydays[at].date { fail BudgetError.paydays_out_of_order }
   }

@@ -98,3 +98,25 @@ test "no need goes short because another of its rank has a larger fraction" (see
 test "needs go on rising when another that's due on the same payday can't" {
   expect_no_favorites(planned(crowded(years.year_budget(17770517507418969680))), rank: 2)
 }
+
+// A narrow search can stop a need too soon, so its second try has to come before the lower ranks.
+test "dropping the lower needs changes no other request's amount, at any width" (seed: u64) {
+  budget = crowded(years.year_budget(seed))
+  requests = budget.requests.filter(request => is_above_rank_2(request))
+  higher = Budget.new(budget.currency, budget.paydays, budget.households, requests)
+  for width in [1, 2, 10] {
+    expect amounts_above_rank_2(planner.make_plan(budget, width).plan)
+      == amounts_above_rank_2(planner.make_plan(higher, width).plan)
+  }
+}
+
+fn is_above_rank_2(request: Request) -> Bool { request.kind == :bill or request.rank == 1 }
+
+fn amounts_above_rank_2(plan: Plan) -> List<Int> {
+  var amounts = List<Int>()
+  for at, request in plan.budget.requests {
+    if is_above_rank_2(request) { amounts.push(amount_of(plan.promises[at])) }
+  }
+
+  amounts
+}

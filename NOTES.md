@@ -7,6 +7,17 @@
   medicine entered as a flexible need of rank 1. A need that mustn't wait should be entered as a bill.
 - **Is a bill that misses its deadline paid late?** Not here. It's shown as unmet, and its money goes
   to others. She is given a later date that the leftovers could meet, but the plan doesn't send it.
+  Flexible needs of any rank come before that offer, so a large roof can leave school fees of rank 1
+  with no date at all.
+- **Should a small part be sent if it needs no fee of its own?** Not here. With a flat fee of 25 and 24
+  to spare, medicine of rank 1 gets nothing, though it could join the rent's transfer for free. The 24
+  can then go to a need of rank 9 in a household with no fee.
+- **Should a tiny remainder be offered?** It is here: a need that lacks 0.01 is offered it later for a
+  fee of 5.00, if there's no transfer to join.
+- **Is a cent of rounding worth a slower search?** Not here. Take 56 PHP to the dollar, a fee of 5, and
+  130 and 105 to spare on two paydays. Bills of 5,000 by the first, and 2,000 and 5,600 by the second,
+  fit exactly if the 2,000 goes early. But a request takes the last transfer that's in time, which
+  costs a cent more, so the 5,600 is unmet. Avoiding that means trying every subset of the requests.
 - **Can an exchange rate change during the plan?** Not here. Each currency has one assumed rate.
 
 ## Rules that must always hold
@@ -42,5 +53,6 @@
 - An offer joins the transfer that the plan, or an offer ahead of it, makes to its household on that
   payday, and then has no flat fee. Its exchange and percent fee are rounded up by themselves. If she
   drops the offer that it joins, it needs the flat fee that she saved there.
+- In a file, paydays may be in any order, and those on one date are added up.
 - In a file, a household's name matches whatever its case and the spaces around it. An amount with
   more decimals than its currency has is refused, and so is a field that isn't known.

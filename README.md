@@ -53,8 +53,9 @@ command line or an unreadable file, and 3 if the output was lost.
 The ways to combine transfers multiply quickly, so the search keeps the best 500 in view, or as many as
 `--width N` says. That's usually all of them for a year with a few households and a few dozen
 requests, which takes well under a second. When it isn't, the plan says so: its promises still hold,
-but a wider search might save fees and meet more. Two years with 10 households and 300 requests take
-about 10 seconds, and less with a smaller width.
+but a wider search might save fees and meet more. Hundreds of requests take from 10 seconds to a
+couple of minutes, and longest if many are flexible and she has savings. A tenth of the width takes
+about a tenth of the time.
 
 ## The library
 
@@ -99,8 +100,8 @@ Proved of every plan that the library returns, at any width:
   request has one offer if there's such a date. She could pay for all the offers together.
 - An offer has no flat fee just when the plan, or an offer ahead of it, already sends to its household
   on that payday. That it names the right transfer to join is only tested.
-- Flexible needs that are raised together get the same fraction, rounded down, unless one already had
-  more. Which needs rise together, and how far, is only tested.
+- Each step that raises flexible needs together gives them the same fraction, rounded down, unless one
+  already had more. What they get in the end, and that a higher rank comes first, is only tested.
 - If any search reports that it gave up early with nothing found, or the last one for fees reports
   being cut short at all, the plan is marked and the command's output ends with the warning. That a
   search reports this truthfully is only tested.
@@ -111,18 +112,20 @@ Only tested:
   bill is unmet only if it can't be paid with those ahead of it, and no other transfers cost less. One
   model tries every payday for every request, on budgets of up to 4 paydays and 7 requests. A second
   tries every way of combining transfers, on years of up to 52 paydays, 4 households and 40 requests.
-  Both keep to NOTES.md's rule that a request takes the last transfer in time for it. Breaking that rule
-  could save a few cents of rounding.
+  Both keep to NOTES.md's rule that a request takes the last transfer in time for it. That rule can cost
+  a few cents of rounding, so a bill that would fit to the cent can be shown as unmet, with no warning.
 - **That a narrow search refuses no bill which her leftovers cover** when it's decided, with three
   cents to spare for rounding. Another test removes the lower ranks, and expects no higher bill's fate
   to change.
-- **Equal shares.** By the same models, a flexible need gets all that's left for it, and at least any
-  fraction that its whole rank could have. Apart from a few cents, it never goes short because another
-  of its rank has a larger fraction. With the search cut short, shares may be less even.
+- **Equal shares.** By the same models, a flexible need gets all that's left for it, unless that's
+  worth less than its flat fee. One that gets anything has at least any fraction that all those of its
+  rank could have. Apart from a few cents, it never goes short because another of its rank has a larger
+  fraction. With the search cut short, shares may be less even, but lower needs still don't change them.
 - **The printed plan.** The command is proved to print the report of the plan for the budget that it
   read, but the report's figures aren't proved. Tests read generated plans back from their text, with
   currencies of 0 to 3 decimals, and expect every figure, name and date of the plan and its offers.
 - **Reading the file,** for each mix of decimals. The proofs start from the budget that was read.
+- **That sendhome.stet passes a caller's arguments and answers on** unchanged.
 
 Overflow and indexes are checked at run time where they aren't proved, and the proofs don't cover a call
 that panics or never ends. The plan's rules on money and deadlines hold because every change that the

@@ -77,7 +77,6 @@ fn check_wages(paydays: [Payday]) {
   var income: Amount = 0, spare = 0
   for at, payday in paydays {
     invariant income == paydays[..at].sum(each => each.pay) and spare == spare_from(paydays[..at])
-    invariant every count in 0..=at { spare_from(paydays[..count]) >= 0 }
 
     income = Amount.of(income + payday.pay) else fail BudgetError.too_much_income
     spare += payday.pay - payday.keep

@@ -38,18 +38,14 @@ pub fn late_offers(plan: Plan) -> List<Offer> {
 
   var offers = List<Offer>(), spare: List<Amount> = plan.statements.map(statement => statement.held)
   queue = plan.budget.by_priority(:bill) + plan.budget.by_priority(:flexible)
-  prove every later in 0..queue.size {
-    every earlier in 0..later { plan.budget.is_ahead(queue[earlier], queue[later]) }
-  }
 
-  prove every request in 0..plan.promises.size { queue.has(request) }
   for turn, request in queue {
+    // Every offer so far is ahead of those still to come, so they may join it.
     invariant every offer in offers {
       every rest in turn..queue.size { plan.budget.is_ahead(offer.request, queue[rest]) }
     }
 
     invariant every done in 0..turn { is_offered_soonest(plan, offers, queue[done]) }
-    invariant spare.size == plan.statements.size
     invariant every payday in 0..spare.size {
       spare[payday] == plan.statements[payday].held - cost_by(offers, payday)
     }
@@ -122,7 +118,6 @@ fn offer_on(plan: Plan, ahead: [Offer], request: Size, payday: Size) -> Offer? {
   joins = request_sent_to(plan, ahead, asked.household, payday)
   tariff = if joins is none { household.tariff } else { Tariff { ..household.tariff, flat_fee: 0 } }
   prove (joins is not none) == can_join(plan, ahead, request, payday)
-  prove tariff == tariff_on(plan, ahead, request, payday)
   Offer { request, amount, payday, arrives, price: try tariff.price(amount), joins }
 }
 

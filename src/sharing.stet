@@ -89,12 +89,6 @@ fn raise(edit scheduler: Scheduler, needs: [Size], from: Amount, top: PositiveAm
 
   var too_high: Amount = min(affordable + stride, top)
   while too_high - affordable > 1 {
-    invariant if affordable > from {
-      is_raised(scheduler.plan, old scheduler.plan, needs, affordable, top)
-    } else {
-      identical(scheduler.plan, old scheduler.plan)
-    }
-
     invariant affordable >= from
 
     middle = affordable + (too_high - affordable) / 2

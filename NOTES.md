@@ -2,23 +2,11 @@
 
 ## Open questions
 
-- **Does a low-ranked bill come before a high-ranked flexible need?** The spec sets money aside for
-  bills and "shares the rest", so here it does: a roof entered as a bill of rank 3 is paid before
-  medicine entered as a flexible need of rank 1. A need that mustn't wait should be entered as a bill.
-- **Is a bill that misses its deadline paid late?** Not here. It's shown as unmet, and its money goes
-  to others. She is given a later date that the leftovers could meet, but the plan doesn't send it.
-  Flexible needs of any rank come before that offer, so a large roof can leave school fees of rank 1
-  with no date at all.
 - **Should a small part be sent if it needs no fee of its own?** Not here. With a flat fee of 25 and 24
   to spare, medicine of rank 1 gets nothing, though it could join the rent's transfer for free. The 24
   can then go to a need of rank 9 in a household with no fee.
 - **Should a tiny remainder be offered?** It is here: a need that lacks 0.01 is offered it later for a
   fee of 5.00, if there's no transfer to join.
-- **Is a cent of rounding worth a slower search?** Not here. Take 56 PHP to the dollar, a fee of 5, and
-  130 and 105 to spare on two paydays. Bills of 5,000 by the first, and 2,000 and 5,600 by the second,
-  fit exactly if the 2,000 goes early. But a request takes the last transfer that's in time, which
-  costs a cent more, so the 5,600 is unmet. Avoiding that means trying every subset of the requests.
-- **Can an exchange rate change during the plan?** Not here. Each currency has one assumed rate.
 
 ## Rules that must always hold
 
@@ -31,6 +19,10 @@
 
 ## Other rules
 
+- Every bill comes before every flexible need, whatever their ranks. A need that mustn't wait should be
+  entered as a bill.
+- A bill that misses its deadline is only offered a later date, from what the flexible needs leave.
+- Each currency has one rate for the whole plan.
 - Within a rank, the bill that's due sooner is decided first, and then the one that's listed first.
 - A part of a flexible need isn't sent if it's worth less than its household's flat fee, even if it
   could join another transfer. Needs of one rank each get that least amount first, in the same order
@@ -38,7 +30,8 @@
 - A flexible need can get a smaller fraction than others of its rank if it's due sooner, or if sending
   it more would take another transfer whose fee she can't afford. The others share the rest evenly.
 - Money that arrives on the due date is in time. Weekends and holidays aren't counted apart.
-- Each request travels whole, in the last transfer to its household that's in time for it.
+- Each request travels whole, in the last transfer to its household that's in time for it, though
+  rounding can then lose a bill that fits to the cent.
 - A transfer leaves on the last payday that's in time for all that it carries. Until then she holds
   the money, so it's still hers if something more urgent comes up.
 - The exchange and the percent fee are rounded up to her currency's smallest unit, once for each

@@ -143,6 +143,16 @@ pub fn Budget.last_chance(self, request: Request) -> Size? {
   none
 }
 
+// Whether `amount` is less than the request's least amount, which is what its household's flat fee
+// is worth, or all that it asks for if that's less. A small part can't have a transfer of its own.
+pub fn Budget.is_small_part(self, request: Request, amount: Amount) -> Bool {
+  require request.household < @households.size
+
+  tariff = @households[request.household].tariff
+  amount < request.amount
+    and i128(amount) * tariff.rate.sent < i128(tariff.flat_fee) * tariff.rate.received
+}
+
 // For each payday, the most that she can have spent on transfers by then.
 pub fn Budget.spending_limits(self) -> List<Int> {
   claim result.size == @paydays.size

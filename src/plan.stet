@@ -16,6 +16,7 @@ pub type Plan {
     if @promises[at] is some(promise) { honors(promise, @budget.requests[at], @budget) }
   }
   claim accounts_for(@statements, @budget, @promises.filter_map(promise => promise))
+  claim no_small_part_is_alone(@budget, @promises)
 
 // The money goes to the right household by the due date. It's never more than was asked, and for a
 // bill it's never less.
@@ -35,6 +36,20 @@ spec fn arrival(budget: Budget, promise: Promise) -> Int {
     + budget.households[promise.household].days_to_arrive
 }
 
+// Every transfer carries a request that gets its least amount or more.
+spec fn no_small_part_is_alone(budget: Budget, promises: [Promise?]) -> Bool {
+  promises.size == budget.requests.size and every at in 0..promises.size {
+    if promises[at] is some(promise) {
+      any other in 0..promises.size {
+        promises[other] is some(beside)
+          and beside.household == promise.household
+          and beside.payday == promise.payday
+          and not budget.is_small_part(budget.requests[other], beside.amount)
+      }
+    }
+  }
+}
+
 // A plan that sends nothing.
 pub fn Plan.empty(take budget: Budget) -> Plan {
   claim identical(result.budget, old budget)
@@ -49,12 +64,14 @@ pub fn Plan.empty(take budget: Budget) -> Plan {
 pub spec fn is_possible(budget: Budget, promises: [Promise?]) -> Bool {
   promises.size == budget.requests.size
     and can_afford(budget, promises.filter_map(promise => promise))
+    and no_small_part_is_alone(budget, promises)
     and every at in 0..promises.size {
       if promises[at] is some(promise) { honors(promise, budget.requests[at], budget) }
     }
 }
 
-// Replaces the promises, unless the new ones break a request's terms or she can't afford them.
+// Replaces the promises, unless the new ones break a request's terms, leave a small part with
+// nothing to ride with, or cost more than she can afford.
 pub fn Plan.revise(edit self, promises: [Promise?]) -> Bool {
   require promises.size == @promises.size
   claim identical(@budget, old @budget)
@@ -63,6 +80,13 @@ pub fn Plan.revise(edit self, promises: [Promise?]) -> Bool {
 
   for at, request in @budget.requests {
     if promises[at] is some(promise) and not meets_terms(promise, request, @budget) { return false }
+  }
+
+  for at, request in @budget.requests {
+    promise = promises[at] else continue
+    if @budget.is_small_part(request, promise.amount) and not has_ride(promise, promises, @budget) {
+      return false
+    }
   }
 
   @statements = ledger.settle(@budget, promises.filter_map(promise => promise)) else return false
@@ -79,6 +103,17 @@ fn meets_terms(promise: Promise, request: Request, budget: Budget) -> Bool {
     :bill => promise.amount == request.amount
     :flexible => promise.amount <= request.amount
   }
+}
+
+// Whether this promise's transfer carries anything but small parts.
+fn has_ride(promise: Promise, promises: [Promise?], budget: Budget) -> Bool {
+  for at, request in budget.requests {
+    beside = promises[at] else continue
+    if beside.household != promise.household or beside.payday != promise.payday { continue }
+    if not budget.is_small_part(request, beside.amount) { return true }
+  }
+
+  false
 }
 
 // What to tell a relative. `too_soon` means that no payday's transfer would arrive in time.

@@ -46,3 +46,21 @@ test "promises that she can't afford are refused" {
   expect not plan.revise([promise(30, 0), promise(81, 1), none])
   expect plan == empty_plan()
 }
+
+test "a transfer is refused unless it carries a request's least amount" {
+  var plan = Plan.empty(
+    budget_of(
+      [payday(1, 100), payday(8, 100)],
+      [home(10), home(10)],
+      [need(50, due: 8), need(50, due: 8), bill(1, due: 8), bill(30, due: 8, household: 1)],
+    )
+  )
+  expect not plan.revise([promise(9, 0), none, none, none])
+  expect not plan.revise([promise(9, 0), promise(9, 0), none, none])
+  expect not plan.revise([promise(9, 0), none, promise(1, 1), none])
+  expect not plan.revise([promise(9, 0), none, none, promise(30, 0, household: 1)])
+
+  expect plan.revise([promise(10, 0), none, none, none])
+  expect plan.revise([promise(9, 0), promise(10, 0), none, none])
+  expect plan.revise([promise(1, 0), promise(1, 0), promise(1, 0), none])
+}

@@ -47,6 +47,23 @@ pub fn transfer_cost(tariff: Tariff, amount: Int) -> Int {
   sent + tariff.flat_fee + (sent * tariff.percent_fee).ceil_div(10_000)
 }
 
+// What its household's flat fee is worth, or all that it asks for if that's less.
+pub fn least_amount(budget: Budget, request: Int) -> Int {
+  asked = budget.requests[request]
+  tariff = budget.households[asked.household].tariff
+  min(max((tariff.flat_fee * tariff.rate.received).ceil_div(tariff.rate.sent), 1), asked.amount)
+}
+
+// For each request: all of it, just its least amount, or less than that.
+pub fn mixed_amounts(budget: Budget, seed: u64) -> List<Int> {
+  var rng = random.new(seed)
+  List.filled_by(budget.requests.size, at => {
+    (asked, least) = (budget.requests[at], least_amount(budget, at))
+    if asked.kind == :bill { return Int(asked.amount) }
+    [Int(asked.amount), least, least - 1, rng.below(least)][rng.below(4)]
+  })
+}
+
 // The most that she can have left after sending these amounts, or none if she can't send them. It
 // tries every payday for every request.
 pub fn most_left_over(budget: Budget, amounts: [Int]) -> Int? { best_after(budget, amounts, []) }
@@ -75,13 +92,19 @@ fn left_over(budget: Budget, amounts: [Int], chosen: [Int]) -> Int? {
   for on, wages in budget.paydays {
     held += wages.pay - wages.keep
     for household, recipient in budget.households {
-      var total = 0
+      var total = 0, carries_least = false, has_small_part = false
       for at, request in budget.requests {
-        if chosen[at] == on and request.household == household { total += amounts[at] }
+        if request.household != household or amounts[at] == 0 { continue }
+        if amounts[at] < least_amount(budget, at) { has_small_part = true }
+        if chosen[at] != on { continue }
+        total += amounts[at]
+        if amounts[at] >= least_amount(budget, at) { carries_least = true }
       }
 
       if total == 0 { continue }
-      if rounds(recipient.tariff) and passes_over(budget, chosen, household, on) { return none }
+      if not carries_least { return none }
+      could_gain = rounds(recipient.tariff) or has_small_part
+      if could_gain and passes_over(budget, chosen, household, on) { return none }
       held -= transfer_cost(recipient.tariff, total)
     }
 
@@ -94,7 +117,8 @@ fn left_over(budget: Budget, amounts: [Int], chosen: [Int]) -> Int? {
 fn rounds(tariff: Tariff) -> Bool { tariff.rate.received > 1 or tariff.percent_fee > 0 }
 
 // Whether a request left earlier, though this transfer is in time for it. NOTES.md rules that out.
-// It could only gain by how cents are rounded, so for other tariffs the model tries it anyway.
+// It could only gain by how cents are rounded or by giving a small part a ride, so elsewhere the
+// model tries it anyway.
 fn passes_over(budget: Budget, chosen: [Int], household: Int, on: Int) -> Bool {
   for at, request in budget.requests {
     if request.household == household and 0 <= chosen[at] < on and arrives_in_time(budget, at, on) {

@@ -153,8 +153,13 @@ fn Scheduler.demands(self, amounts: [Amount]) -> List<Demand> {
   var demands = List<Demand>()
   for at, amount in amounts {
     if amount == 0 { continue }
-    household = @plan.budget.requests[at].household
-    demands.push(Demand { household, last_chance: @last_chance(at), amount })
+    request = @plan.budget.requests[at]
+    demands.push(Demand {
+      household: request.household,
+      last_chance: @last_chance(at),
+      amount,
+      is_small_part: @plan.budget.is_small_part(request, amount),
+    })
   }
 
   demands

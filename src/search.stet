@@ -11,31 +11,43 @@ import ./timetable { Timetable }
 
 pub type Width = Int where it >= 1
 
-// An amount that has to leave by the payday `last_chance`.
-pub data Demand { household: Size, last_chance: Size, amount: PositiveAmount }
+// An amount that has to leave by the payday `last_chance`. No transfer may carry only small parts.
+pub data Demand { household: Size, last_chance: Size, amount: PositiveAmount, is_small_part: Bool }
 
 // If `is_exhaustive`, no timetable is cheaper, and none means that there isn't one.
 pub data Finding { timetable: Timetable?, is_exhaustive: Bool }
 
-// One household's deadlines, numbered in order. `due_by[payday]` is how many have come by then, and
-// `costs[first][end]` is the cost of one transfer for those in `first..end`, or 0 if that's empty.
-data Deadlines { due_by: List<Size>, costs: List<List<Int>>, flat_fee: Amount }
+// One household's deadlines, numbered in order. `due_by[payday]` is how many have come by then.
+// A transfer that starts at `first` must reach `shortest[first]` to carry more than small parts.
+// `costs[first][end]` is the cost of the cheapest such transfer with all of `first..end` in it, or
+// 0 if that's empty.
+data Deadlines {
+  due_by: List<Size>,
+  shortest: List<Size>,
+  costs: List<List<Int>>,
+  flat_fee: Amount,
+}
 
 fn Deadlines.new(demands: [Demand], tariff: Tariff, payday_count: Size) -> Deadlines {
-  var totals: List<Amount> = [0], due_by = List<Size>()
+  var totals: List<Amount> = [0], due_by = List<Size>(), shortest = List<Size>()
   for payday in 0..payday_count {
     due = demands.sum(demand => if demand.last_chance == payday { Int(demand.amount) } else { 0 })
     if due > 0 { totals.push(totals[totals.size - 1] + due) }
     due_by.push(totals.size - 1)
+    if demands.any(demand => demand.last_chance == payday and not demand.is_small_part) {
+      shortest.grow_to(totals.size - 1, totals.size - 1)
+    }
   }
 
-  costs = totals.map(paid => totals.map(total => if total > paid {
-    cost(tariff, total - paid)
-  } else {
-    0
+  // If only small parts are left, no transfer is long enough.
+  shortest.grow_to(totals.size, totals.size)
+  costs = List.filled_by(totals.size, first => List.filled_by(totals.size, end => {
+    if end <= first { return 0 }
+    total = totals.get(max(end, shortest[first])) else return more_than_any_income
+    cost(tariff, total - totals[first])
   }))
 
-  Deadlines { due_by, costs, flat_fee: tariff.flat_fee }
+  Deadlines { due_by, shortest, costs, flat_fee: tariff.flat_fee }
 }
 
 const more_than_any_income = max_amount + 1
@@ -109,7 +121,7 @@ fn Search.meet_deadline(
     room = @room_for(household, draft, payday) else continue
     step = @steps.size
     @steps.push(Step { household, payday, previous: draft.last_step })
-    for end in first + 1..deadlines.costs.size {
+    for end in deadlines.shortest[first]..deadlines.costs.size {
       if not deadlines.may_fit(first, end, payday, room) { continue }
       var next = Draft {
         paid: draft.paid,

@@ -93,6 +93,7 @@ fn due_by_last_payday(budget: Budget, amounts: [Int]) -> List<List<Int>> {
 pub fn most_left_over(budget: Budget, amounts: [Int]) -> Int? {
   if not are_reachable(budget, amounts) { return none }
   due = due_by_last_payday(budget, amounts)
+  carriers = due_by_last_payday(budget, without_small_parts(budget, amounts))
 
   // From the payday up to which each household has been paid, to the most that she can have left.
   var ways = Map.of_pairs([(List.filled(due.size, -1), 0)])
@@ -107,7 +108,7 @@ pub fn most_left_over(budget: Budget, amounts: [Int]) -> Int? {
         }
 
         for up_to in on..budget.paydays.size {
-          if due[household][up_to] == 0 { continue }
+          if due[household][up_to] == 0 or carriers[household][on..=up_to].sum() == 0 { continue }
           var paid = copy paid_up_to
           paid[household] = up_to
           keep_best(
@@ -123,6 +124,12 @@ pub fn most_left_over(budget: Budget, amounts: [Int]) -> Int? {
   }
 
   ways.values().max()
+}
+
+fn without_small_parts(budget: Budget, amounts: [Int]) -> List<Int> {
+  List.filled_by(amounts.size, at => {
+    if amounts[at] < model.least_amount(budget, at) { 0 } else { amounts[at] }
+  })
 }
 
 // Whether she can send these amounts with no cleverness, each on the last payday that's in time.
@@ -154,11 +161,14 @@ fn keep_best(edit ways: Map<List<Int>, Int>, paid_up_to: [Int], held: Int) {
 
 test "this model agrees with the one that tries every payday for every request" (seed: u64) {
   budget = model.small_budget(seed)
-  var amounts = List.filled(budget.requests.size, 0)
-  for at, request in budget.requests {
-    amounts[at] = request.amount
-    left = most_left_over(budget, amounts)
-    expect left == model.most_left_over(budget, amounts)
-    if left is none { amounts[at] = 0 }
+  in_full = budget.requests.map(request => Int(request.amount))
+  for wanted in [in_full, model.mixed_amounts(budget, seed)] {
+    var amounts = List.filled(budget.requests.size, 0)
+    for at, amount in wanted {
+      amounts[at] = amount
+      left = most_left_over(budget, amounts)
+      expect left == model.most_left_over(budget, amounts)
+      if left is none { amounts[at] = 0 }
+    }
   }
 }

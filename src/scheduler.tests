@@ -1,0 +1,38 @@
+import ./model
+import ./samples { bill, budget_of, home, need, payday }
+import ./years
+
+// The payday on which each of these amounts leaves, if they can all be sent.
+fn paydays_for(budget: Budget, amounts: [Amount]) -> List<Size?>? {
+  var scheduler = Scheduler.new(budget, years.exhaustive_width)
+  if not scheduler.try_amounts(amounts) { return none }
+  scheduler.plan.promises.map(promise => promise?.payday)
+}
+
+test "a small part rides with an earlier bill or a later one, whichever she can afford" {
+  requests = [bill(20, due: 1), need(50, due: 8), bill(30, due: 15)]
+  early = budget_of([payday(1, 39), payday(8, 0), payday(15, 40)], [home(10)], requests)
+  expect paydays_for(early, [20, 9, 30]) == [0, 0, 2]
+
+  late = budget_of([payday(1, 38), payday(8, 41), payday(15, 0)], [home(10)], requests)
+  expect paydays_for(late, [20, 9, 30]) == [0, 1, 1]
+
+  neither = budget_of([payday(1, 38), payday(8, 40), payday(15, 99)], [home(10)], requests)
+  expect paydays_for(neither, [20, 9, 30]) is none
+}
+
+test "small parts are sent just when the model can send them, and as cheaply" (seed: u64) {
+  for budget in [model.small_budget(seed), years.year_budget(seed)] {
+    var scheduler = Scheduler.new(budget, years.exhaustive_width)
+    var amounts = List.filled(budget.requests.size, 0)
+    for at, amount in model.mixed_amounts(budget, seed) {
+      amounts[at] = amount
+      is_affordable = years.most_left_over(budget, amounts) is not none
+      expect scheduler.try_amount(at, amount) == is_affordable
+      if not is_affordable { amounts[at] = 0 }
+    }
+
+    scheduler.cut_fees()
+    expect years.most_left_over(budget, amounts) == scheduler.plan.totals().left_over
+  }
+}

@@ -5,6 +5,7 @@ const family: Str = embed "../examples/family.json"
 const family_plan: Str = embed "../examples/family.txt"
 const dong: Str = embed "../examples/dong.json"
 const dong_plan: Str = embed "../examples/dong.txt"
+const cases = embed "cases/"
 
 fn with_tool(scene: fn()) {
   scenarios.run(main, autostart: false, files: [("family.json", family)], scene)
@@ -22,6 +23,31 @@ test "wages in dollars are sent to households in dong and in dinars" with scenar
   with_tool(() => {
     expect run_command("", input: dong) == CommandResult { stdout: dong_plan }
   })
+}
+
+fn case_file(name: Str) -> Text {
+  (_, contents) = cases.first_where(file => file.0 == name) else panic("no case has {name}")
+  contents.utf8_lossy()
+}
+
+// The command prints cases/NAME.txt for the budget in cases/NAME.json.
+fn expect_case(name: Str) {
+  with_tool(() => {
+    expect run_command("", input: case_file("{name}.json"))
+      == CommandResult { stdout: case_file("{name}.txt") }
+  })
+}
+
+test "a small part rides with a bill before a lower rank gets anything" with scenarios {
+  expect_case("rides_free")
+}
+
+test "a bill leaves early to carry small parts, which share evenly" with scenarios {
+  expect_case("rent_goes_early")
+}
+
+test "a need has a transfer of its own only for its least amount" with scenarios {
+  expect_case(each("one_cent_short_of_a_transfer", "just_enough_for_a_transfer"))
 }
 
 test "a bad budget exits with 1, and a bad command line with 2" with scenarios {

@@ -1,0 +1,16 @@
+{
+  "currency": "USD",
+  "rates": {"PHP": 50},
+  "paydays": [
+    {"date": "2027-01-15", "pay": 1049, "keep": 900}
+  ],
+  "households": [
+    {"name": "Nanay", "currency": "PHP", "flat_fee": 25, "days_to_arrive": 2},
+    {"name": "Jun", "currency": "PHP", "flat_fee": 0, "days_to_arrive": 2}
+  ],
+  "requests": [
+    {"name": "Rent", "household": "Nanay", "kind": "bill", "rank": 2, "amount": 5000, "due": "2027-01-20"},
+    {"name": "Medicine", "household": "Nanay", "kind": "flexible", "rank": 1, "amount": 3000, "due": "2027-01-20"},
+    {"name": "Phone", "household": "Jun", "kind": "flexible", "rank": 9, "amount": 2000, "due": "2027-01-20"}
+  ]
+}

@@ -207,28 +207,6 @@ fn bills_paid(plan: Plan, lowest_rank: Int) -> List<Bool> {
   paid
 }
 
-test "a flexible need gets all that's left by those ahead of it or beside it" (seed: u64) {
-  for offset in 0..budgets_per_seed {
-    budget = model.small_budget(seed +% offset)
-    sent = amounts_sent(make_plan(budget).plan)
-    for at, request in budget.requests {
-      if request.kind != :flexible or sent[at] == request.amount { continue }
-
-      var more = copy sent
-      for other, rival in budget.requests {
-        if rival.kind == :flexible and rival.rank > request.rank { more[other] = 0 }
-      }
-
-      tariff = budget.households[request.household].tariff
-      least =
-        min((tariff.flat_fee * tariff.rate.received).ceil_div(tariff.rate.sent), request.amount)
-      expect sent[at] == 0 or sent[at] >= least
-      more[at] = max(sent[at] + 1, least)
-      expect model.most_left_over(budget, more) is none
-    }
-  }
-}
-
 // For each unmet bill, its amount along with those of the funded bills that are ahead of it.
 fn refused_amounts(plan: Plan) -> List<List<Int>> {
   sent = amounts_sent(plan)

@@ -1,4 +1,4 @@
-// Equal shares, judged by what the models say that she can afford.
+// What flexible needs get, judged by what the models say that she can afford.
 import ./model
 import ./planner
 import ./years
@@ -23,12 +23,12 @@ fn sharers(plan: Plan, rank: Int) -> List<Int> {
   })
 }
 
-// This fraction of a need, or else the least that's worth sending.
-fn share(budget: Budget, need: Int, numerator: Int, denominator: Int) -> Int {
-  request = budget.requests[need]
-  tariff = budget.households[request.household].tariff
-  least = (tariff.flat_fee * tariff.rate.received).ceil_div(tariff.rate.sent)
-  min(request.amount, max(request.amount * numerator / denominator, max(least, 1)))
+// This fraction of a need, or else what it starts from: its least amount, or one unit if it only
+// has a small part.
+fn share(plan: Plan, need: Int, numerator: Int, denominator: Int) -> Int {
+  (asked, least) = (plan.budget.requests[need].amount, model.least_amount(plan.budget, need))
+  start = if amount_of(plan.promises[need]) >= least { least } else { 1 }
+  min(asked, max(asked * numerator / denominator, start))
 }
 
 // Makes most of the requests flexible, and of two ranks, so that many have to share.
@@ -47,6 +47,52 @@ fn crowded(budget: Budget) -> Budget {
 
 fn planned(budget: Budget) -> Plan { planner.make_plan(budget, years.exhaustive_width).plan }
 
+// Each need's part can be sent without the lower ranks, and neither one more unit nor its least
+// amount could be.
+fn expect_all_that_is_left(plan: Plan, most_left_over: fn(Budget, [Int]) -> Int?) {
+  for need, request in plan.budget.requests {
+    if request.kind != :flexible { continue }
+    var amounts = without_lower_ranks(plan, request.rank)
+    expect most_left_over(plan.budget, amounts) is not none
+
+    sent = amounts[need]
+    if sent == request.amount { continue }
+    for more in [sent + 1, max(sent + 1, model.least_amount(plan.budget, need))] {
+      amounts[need] = more
+      expect most_left_over(plan.budget, amounts) is none
+    }
+  }
+}
+
+test "a flexible need gets all that's left by those ahead of it or beside it" (seed: u64) {
+  for offset in 0..u64(10) {
+    budget = model.small_budget(seed +% offset)
+    for variant in [budget, crowded(budget)] {
+      expect_all_that_is_left(planner.make_plan(variant).plan, model.most_left_over)
+    }
+  }
+}
+
+test "so it does over a whole year" (seed: u64) {
+  expect_all_that_is_left(planned(crowded(years.year_budget(seed))), years.most_left_over)
+}
+
+test "the needs of a rank get their least amounts in order, before any small part" (seed: u64) {
+  for offset in 0..u64(10) {
+    plan = planned(crowded(model.small_budget(seed +% offset)))
+    for rank in 1..=2 {
+      var amounts = without_lower_ranks(plan, rank - 1)
+      for need in model.pecking_order(plan.budget) {
+        request = plan.budget.requests[need]
+        if request.kind != :flexible or request.rank != rank { continue }
+        amounts[need] = model.least_amount(plan.budget, need)
+        if years.most_left_over(plan.budget, amounts) is none { amounts[need] = 0 }
+        expect amount_of(plan.promises[need]) >= amounts[need]
+      }
+    }
+  }
+}
+
 test "each need gets at least any fraction that its whole rank could have" (seed: u64) {
   for offset in 0..u64(10) {
     plan = planned(crowded(model.small_budget(seed +% offset)))
@@ -55,7 +101,7 @@ test "each need gets at least any fraction that its whole rank could have" (seed
       top = needs.map(need => plan.budget.requests[need].amount).max() else continue
       var amounts = without_lower_ranks(plan, rank)
       for level in 1..=top {
-        for need in needs { amounts[need] = share(plan.budget, need, level, top) }
+        for need in needs { amounts[need] = share(plan, need, level, top) }
         if years.most_left_over(plan.budget, amounts) is none { break }
         expect needs.all(need => amount_of(plan.promises[need]) >= amounts[need])
       }
@@ -80,7 +126,7 @@ fn expect_no_favorites(plan: Plan, rank: Int) {
     more = amounts[need] + (uneven * rate.received).ceil_div(rate.sent)
     if more > asked.amount { continue }
     for other in needs {
-      amounts[other] = min(amounts[other], share(budget, other, more, asked.amount))
+      amounts[other] = min(amounts[other], share(plan, other, more, asked.amount))
     }
 
     amounts[need] = more

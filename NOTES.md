@@ -2,9 +2,6 @@
 
 ## Open questions
 
-- **Should a small part be sent if it needs no fee of its own?** Not here. With a flat fee of 25 and 24
-  to spare, medicine of rank 1 gets nothing, though it could join the rent's transfer for free. The 24
-  can then go to a need of rank 9 in a household with no fee.
 - **Should a tiny remainder be offered?** It is here: a need that lacks 0.01 is offered it later for a
   fee of 5.00, if there's no transfer to join.
 
@@ -24,9 +21,14 @@
 - A bill that misses its deadline is only offered a later date, from what the flexible needs leave.
 - Each currency has one rate for the whole plan.
 - Within a rank, the bill that's due sooner is decided first, and then the one that's listed first.
-- A part of a flexible need isn't sent if it's worth less than its household's flat fee, even if it
-  could join another transfer. Needs of one rank each get that least amount first, in the same order
-  as bills. What can't be split evenly among them goes in that order too.
+- A request's *least amount* is what its household's flat fee is worth at its rate, or all that it asks
+  for if that's less. Needs of one rank each get their least amount first, in the same order as bills.
+- A need that can't have its least amount gets a *small part*, if that can ride in a transfer to its
+  household with a bill, or with a need of its own or a higher rank that has its least amount.
+  Transfers are rearranged to let it ride. It shares evenly with its rank, as far as such a transfer
+  allows, before any lower rank gets anything. What can't be split evenly goes in the same order.
+- Every transfer carries a request that gets its least amount or more. Once a small part's amount is
+  settled, that request may be one of a lower rank.
 - A flexible need can get a smaller fraction than others of its rank if it's due sooner, or if sending
   it more would take another transfer whose fee she can't afford. The others share the rest evenly.
 - Money that arrives on the due date is in time. Weekends and holidays aren't counted apart.

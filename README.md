@@ -26,7 +26,8 @@ Rosa
 2. **Bills** are taken by rank. Each is funded if it can be paid in time along with those ahead of it,
    even if their transfers have to be rearranged. Otherwise it's unmet and gets nothing.
 3. **Flexible needs** share the rest, by rank. Those of one rank get the same fraction of what they
-   asked for, as far as their due dates and the fees allow.
+   asked for, as far as their due dates and the fees allow. A part that's worth less than the flat fee
+   never travels alone, but can ride with a bill or a larger part to the same household.
 4. Transfers to one household are combined to cost the least.
 5. Whatever falls short gets a later date, if the leftovers can cover it. That's only an offer: the
    money stays in her leftovers. If that payday has a transfer to the household, the offer joins it.

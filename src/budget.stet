@@ -153,6 +153,17 @@ pub fn Budget.is_small_part(self, request: Request, amount: Amount) -> Bool {
     and i128(amount) * tariff.rate.sent < i128(tariff.flat_fee) * tariff.rate.received
 }
 
+pub fn Budget.least_amount(self, request: Request) -> PositiveAmount {
+  require request.household < @households.size
+  claim result <= request.amount and not @is_small_part(request, result)
+  claim result == 1 or @is_small_part(request, result - 1)
+
+  tariff = @households[request.household].tariff
+  fee_at_home = tariff.flat_fee.mul_div(tariff.rate.received, tariff.rate.sent, :ceiling)
+    else return request.amount
+  min(max(fee_at_home, 1), request.amount)
+}
+
 // For each payday, the most that she can have spent on transfers by then.
 pub fn Budget.spending_limits(self) -> List<Int> {
   claim result.size == @paydays.size

@@ -147,7 +147,7 @@ test "a need that's held down by a fee doesn't stop the others from sharing even
     == [:in_full(day(1)), :in_part(25, day(8)), :in_part(24, day(8)), :in_part(20, day(1))]
 }
 
-test "a part that's worth less than its fee isn't sent, but a small need is met in full" {
+test "a part that's worth less than its fee isn't sent alone, but a small need is met in full" {
   expect answers([payday(1, 19)], [home(10)], [need(50, due: 1)]) == [:no_money]
   expect answers([payday(1, 20)], [home(10)], [need(50, due: 1)]) == [:in_part(10, day(1))]
   expect answers([payday(1, 19)], [home(10)], [need(3, due: 1)]) == [:in_full(day(1))]

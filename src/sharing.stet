@@ -1,5 +1,5 @@
 // Shares what the bills have left among the flexible needs of one rank.
-import ./budget { Budget, Request }
+import ./budget { Budget }
 import ./money { Amount, PositiveAmount }
 import ./plan { Plan }
 import ./scheduler { Scheduler, amount_of }
@@ -12,11 +12,18 @@ pub fn share_among(edit scheduler: Scheduler, needs: [Size]) {
   claim keeps_bills(scheduler.plan, old scheduler.plan)
   claim scheduler.owns_up(old scheduler)
 
-  // When money is too short to give everyone something worth sending, the first in line get it.
+  // When money is too short to give everyone their least amount, the first in line get it.
+  for need in needs {
+    least = scheduler.plan.budget.least_amount(scheduler.plan.budget.requests[need])
+    _ = scheduler.try_amount(need, least)
+  }
+
+  // The others start from the smallest part, if there's a transfer that it can ride in.
   var admitted = List<Size>()
   for need in needs {
-    least = least_worth_sending(scheduler.plan.budget, scheduler.plan.budget.requests[need])
-    if scheduler.try_amount(need, least) { admitted.push(need) }
+    if scheduler.plan.promises[need] is not none or scheduler.try_amount(need, 1) {
+      admitted.push(need)
+    }
   }
 
   raise_together(edit scheduler, admitted)
@@ -49,14 +56,6 @@ fn raise_together(edit scheduler: Scheduler, needs: [Size]) {
 
     rising = still_rising
   }
-}
-
-// A part of a need isn't sent if it's worth less than the flat fee for a transfer.
-fn least_worth_sending(budget: Budget, need: Request) -> PositiveAmount {
-  tariff = budget.households[need.household].tariff
-  fee_at_home = tariff.flat_fee.mul_div(tariff.rate.received, tariff.rate.sent, :ceiling)
-    else return need.amount
-  min(max(fee_at_home, 1), need.amount)
 }
 
 // Raises the needs to the highest level that she can afford, and returns it. At a level, each gets

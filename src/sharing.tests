@@ -1,4 +1,5 @@
 // What flexible needs get, judged by what the models say that she can afford.
+import ./budget { Request }
 import ./model
 import ./planner
 import ./years

@@ -23,6 +23,7 @@
 - Within a rank, the bill that's due sooner is decided first, and then the one that's listed first.
 - A request's *least amount* is what its household's flat fee is worth at its rate, or all that it asks
   for if that's less. Needs of one rank each get their least amount first, in the same order as bills.
+  One that was refused still gets it if a later one frees the money, by carrying a small part.
 - A need that can't have its least amount gets a *small part*, if that can ride in a transfer to its
   household with a bill, or with a need of its own or a higher rank that has its least amount.
   Transfers are rearranged to let it ride. It shares evenly with its rank, as far as such a transfer

@@ -153,6 +153,34 @@ test "a part that's worth less than its fee isn't sent alone, but a small need i
   expect answers([payday(1, 19)], [home(10)], [need(3, due: 1)]) == [:in_full(day(1))]
 }
 
+// The bill goes early to carry the first need's part, which leaves nothing on the first payday. The
+// last need can carry that part instead.
+test "a need gets its least amount if a later one of its rank frees the money for it" {
+  requests = [
+    bill(100, due: 8),
+    need(60, due: 1),
+    need(50, due: 1, rank: 2, household: 1),
+    need(1, due: 1, rank: 2),
+  ]
+  expect answers([payday(1, 130), payday(8, 40)], [home(25), home(5)], requests)
+    == [:in_full(day(8)), :in_part(5, day(1)), :in_part(9, day(1)), :in_full(day(1))]
+}
+
+test "a small part never rests on a lower rank, but may move into a lower rank's transfer" {
+  (paydays, homes) = ([payday(1, 128), payday(8, 46)], [home(25)])
+  requests = [bill(100, due: 1), need(60, due: 8), need(10, due: 8, rank: 2)]
+  expect answers(paydays, homes, requests)
+    == [:in_full(day(1)), :in_part(3, day(8)), :in_full(day(8))]
+  expect answers([payday(1, 49)], homes, requests[1..]) == [:no_money, :in_full(day(1))]
+}
+
+// For the same fees, the last need and the bill could go on the second payday, without the part.
+test "a small part isn't left alone when a lower rank's transfer could take its bill away" {
+  requests = [bill(100, due: 15), need(60, due: 1), need(1, due: 8, rank: 2)]
+  expect answers([payday(1, 130), payday(8, 40), payday(15, 0)], [home(25)], requests)
+    == [:in_full(day(15)), :in_part(5, day(1)), :in_full(day(1))]
+}
+
 fn amounts_sent(plan: Plan) -> List<Int> {
   plan.promises.map(promise => Int(promise?.amount else 0))
 }

@@ -12,11 +12,7 @@ pub fn share_among(edit scheduler: Scheduler, needs: [Size]) {
   claim keeps_bills(scheduler.plan, old scheduler.plan)
   claim scheduler.owns_up(old scheduler)
 
-  // When money is too short to give everyone their least amount, the first in line get it.
-  for need in needs {
-    least = scheduler.plan.budget.least_amount(scheduler.plan.budget.requests[need])
-    _ = scheduler.try_amount(need, least)
-  }
+  give_least_amounts(edit scheduler, needs)
 
   // The others start from the smallest part, if there's a transfer that it can ride in.
   var admitted = List<Size>()
@@ -34,6 +30,40 @@ pub fn share_among(edit scheduler: Scheduler, needs: [Size]) {
     asked = scheduler.plan.budget.requests[need].amount
     _ = raise(edit scheduler, [need], from: amount_of(scheduler.plan.promises[need]), top: asked)
   }
+}
+
+// When money is too short to give everyone their least amount, the first in line get it.
+fn give_least_amounts(edit scheduler: Scheduler, needs: [Size]) {
+  proved require are_flexible(scheduler.plan.budget, needs)
+  claim keeps_bills(scheduler.plan, old scheduler.plan)
+  claim scheduler.owns_up(old scheduler)
+
+  loop {
+    var may_free_money = false
+    for need in needs {
+      if scheduler.plan.promises[need] is not none { continue }
+      request = copy scheduler.plan.budget.requests[need]
+      if scheduler.try_amount(need, scheduler.plan.budget.least_amount(request))
+          and sends_small_part(scheduler.plan, request.household) {
+        may_free_money = true
+      }
+    }
+
+    // A need may take over a higher rank's small part from a bill that left early to carry it. The
+    // bill can then wait, so those that were refused get another try.
+    if not may_free_money { return }
+  }
+}
+
+fn sends_small_part(plan: Plan, household: Size) -> Bool {
+  for at, request in plan.budget.requests {
+    promise = plan.promises[at] else continue
+    if request.household == household and plan.budget.is_small_part(request, promise.amount) {
+      return true
+    }
+  }
+
+  false
 }
 
 fn raise_together(edit scheduler: Scheduler, needs: [Size]) {

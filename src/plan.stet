@@ -39,14 +39,7 @@ spec fn arrival(budget: Budget, promise: Promise) -> Int {
 // Every transfer carries a request that gets its least amount or more.
 spec fn no_small_part_is_alone(budget: Budget, promises: [Promise?]) -> Bool {
   promises.size == budget.requests.size and every at in 0..promises.size {
-    if promises[at] is some(promise) {
-      any other in 0..promises.size {
-        promises[other] is some(beside)
-          and beside.household == promise.household
-          and beside.payday == promise.payday
-          and not budget.is_small_part(budget.requests[other], beside.amount)
-      }
-    }
+    if promises[at] is some(promise) { has_ride(promise, promises, budget) }
   }
 }
 
@@ -82,13 +75,7 @@ pub fn Plan.revise(edit self, promises: [Promise?]) -> Bool {
     if promises[at] is some(promise) and not meets_terms(promise, request, @budget) { return false }
   }
 
-  for at, request in @budget.requests {
-    promise = promises[at] else continue
-    if @budget.is_small_part(request, promise.amount) and not has_ride(promise, promises, @budget) {
-      return false
-    }
-  }
-
+  if leaves_small_part_alone(promises, @budget) { return false }
   @statements = ledger.settle(@budget, promises.filter_map(promise => promise)) else return false
   @promises = copy promises
   true
@@ -105,15 +92,28 @@ fn meets_terms(promise: Promise, request: Request, budget: Budget) -> Bool {
   }
 }
 
-// Whether this promise's transfer carries anything but small parts.
-fn has_ride(promise: Promise, promises: [Promise?], budget: Budget) -> Bool {
+fn leaves_small_part_alone(promises: [Promise?], budget: Budget) -> Bool {
+  require promises.size == budget.requests.size
+  claim result == not no_small_part_is_alone(budget, promises)
+
   for at, request in budget.requests {
-    beside = promises[at] else continue
-    if beside.household != promise.household or beside.payday != promise.payday { continue }
-    if not budget.is_small_part(request, beside.amount) { return true }
+    promise = promises[at] else continue
+    if budget.is_small_part(request, promise.amount) and not has_ride(promise, promises, budget) {
+      return true
+    }
   }
 
   false
+}
+
+// Whether this promise's transfer carries anything but small parts.
+fn has_ride(promise: Promise, promises: [Promise?], budget: Budget) -> Bool {
+  any at, request in budget.requests {
+    promises.get(at) is some(some(beside))
+      and beside.household == promise.household
+      and beside.payday == promise.payday
+      and not budget.is_small_part(request, beside.amount)
+  }
 }
 
 // What to tell a relative. `too_soon` means that no payday's transfer would arrive in time.

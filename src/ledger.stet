@@ -21,6 +21,16 @@ spec fn promised(promises: [Promise], payday: Int, household: Int) -> Int {
     .sum(promise => if promise.household == household { promise.amount } else { 0 })
 }
 
+// What a household is promised on a payday comes from some promise, and covers each one.
+pub proof fn is_made_of_promises(promises: [Promise], payday: Int, household: Int) {
+  spec total = promised(promises, payday, household)
+  claim total == 0
+    or any promise in promises { promise.payday == payday and promise.household == household }
+  claim every promise in promises {
+    if promise.payday == payday and promise.household == household { promise.amount <= total }
+  }
+}
+
 // A household gets one transfer if it was promised anything, and otherwise none. The transfer
 // delivers all that was promised, at the household's tariff.
 pub spec fn carries(

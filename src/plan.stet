@@ -2,7 +2,7 @@
 // searches, it can't break them.
 import time { Date }
 import ./budget { Budget, Request }
-import ./ledger { Promise, Statement, accounts_for, can_afford, held_before }
+import ./ledger { Promise, Statement, Transfer, accounts_for, can_afford, held_before }
 import ./money { Amount, PositiveAmount }
 
 // `promises` has an entry for each request, and `statements` one for each payday.
@@ -40,6 +40,51 @@ spec fn arrival(budget: Budget, promise: Promise) -> Int {
 spec fn no_small_part_is_alone(budget: Budget, promises: [Promise?]) -> Bool {
   promises.size == budget.requests.size and every at in 0..promises.size {
     if promises[at] is some(promise) { has_ride(promise, promises, budget) }
+  }
+}
+
+// She never pays a flat fee to send less than it's worth, unless that transfer gives someone all
+// that they asked for.
+pub proof fn no_fee_is_wasted(plan: Plan, payday: Size, transfer: Transfer) {
+  require payday < plan.statements.size, plan.statements[payday].transfers.has(transfer)
+
+  spec tariff = plan.budget.households[transfer.household].tariff
+  claim transfer.delivers * tariff.rate.sent >= tariff.flat_fee * tariff.rate.received
+    or any at, request in plan.budget.requests {
+      request.household == transfer.household
+        and plan.promises[at] is some(promise)
+        and promise.payday == payday
+        and promise.amount == request.amount
+    }
+
+  (made, household) = (plan.promises.filter_map(promise => promise), transfer.household)
+  ledger.is_made_of_promises(made, payday, household)
+  prove any promise in made { promise.payday == payday and promise.household == household }
+  prove every promise in made { has_ride(promise, plan.promises, plan.budget) }
+  first = made.first_where(
+    promise => promise.payday == payday and promise.household == household
+  ) else {
+    prove false
+    return
+  }
+
+  prove has_ride(first, plan.promises, plan.budget)
+  prove every at, request in plan.budget.requests {
+    if plan.promises[at] is some(promise)
+        and promise.payday == payday
+        and promise.household == household {
+      request.household == household and promise.amount <= transfer.delivers
+    }
+  }
+
+  prove every at, request in plan.budget.requests {
+    if plan.promises[at] is some(promise)
+        and promise.payday == payday
+        and promise.household == household
+        and not plan.budget.is_small_part(request, promise.amount) {
+      promise.amount == request.amount
+        or transfer.delivers * tariff.rate.sent >= tariff.flat_fee * tariff.rate.received
+    }
   }
 }
 

@@ -50,6 +50,18 @@ test "a need has a transfer of its own only for its least amount" with scenarios
   expect_case(each("one_cent_short_of_a_transfer", "just_enough_for_a_transfer"))
 }
 
+test "a remainder that's worth less than the fee waits for a transfer to join" with scenarios {
+  expect_case("remainder_joins")
+}
+
+test "with none to join it has no offer, but a small request that got nothing has" with scenarios {
+  expect_case("remainder_has_no_ride")
+}
+
+test "a remainder that's worth the fee is offered a transfer of its own" with scenarios {
+  expect_case("remainder_worth_the_fee")
+}
+
 test "a bad budget exits with 1, and a bad command line with 2" with scenarios {
   with_tool(() => {
     expect run_command("", input: family.replace("1100", "2000")) == CommandResult {

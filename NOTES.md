@@ -13,6 +13,8 @@
 4. What I keep, what I send, the fees and what's left over add up to my income exactly.
 5. The date that I tell a relative is the day that a transfer with their money in it arrives.
 6. I never pay for two transfers to one household on one payday.
+7. Neither the plan nor an offer has me pay a flat fee to send less than it's worth, unless that
+   transfer gives someone all that they asked for.
 
 ## Other rules
 

@@ -27,6 +27,8 @@ pub fn late_offers(plan: Plan) -> List<Offer> {
     is_truthful(offer, plan, result) and makes_up_the_rest(offer, plan)
   }
 
+  claim every offer in result { wastes_no_fee(offer, plan) }
+
   // They're in order of priority, so no request has two.
   claim every later in 0..result.size {
     every earlier in 0..later {
@@ -75,7 +77,10 @@ fn first_offer(plan: Plan, ahead: [Offer], request: Size, spare: [Amount]) -> Of
   proved require request < plan.promises.size, spare.size == plan.statements.size
   proved require every offer in ahead { plan.budget.is_ahead(offer.request, request) }
   claim if result is some(offer) {
-    offer.request == request and is_truthful(offer, plan, ahead) and makes_up_the_rest(offer, plan)
+    offer.request == request
+      and is_truthful(offer, plan, ahead)
+      and makes_up_the_rest(offer, plan)
+      and wastes_no_fee(offer, plan)
   }
 
   claim every payday in 0..spare.size {
@@ -105,6 +110,7 @@ fn offer_on(plan: Plan, ahead: [Offer], request: Size, payday: Size) -> Offer? {
       and offer.price.sent + offer.price.fee == cost
       and is_truthful(offer, plan, ahead)
       and makes_up_the_rest(offer, plan)
+      and wastes_no_fee(offer, plan)
   } else {
     not is_late_chance(plan, request, payday) or cost > max_amount
   }
@@ -170,6 +176,15 @@ spec fn is_truthful(offer: Offer, plan: Plan, offers: [Offer]) -> Bool {
     and (offer.joins is not none) == can_join(plan, offers, offer.request, offer.payday)
     and offer.arrives.day_number()
       == budget.paydays[offer.payday].date.day_number() + household.days_to_arrive
+}
+
+// She never pays a flat fee to send less than it's worth, unless that's all that was asked for.
+spec fn wastes_no_fee(offer: Offer, plan: Plan) -> Bool {
+  asked = plan.budget.requests.get(offer.request) else return false
+  tariff = plan.budget.households[asked.household].tariff
+  offer.joins is not none
+    or offer.amount == asked.amount
+    or offer.amount * tariff.rate.sent >= tariff.flat_fee * tariff.rate.received
 }
 
 spec fn lacks(plan: Plan, request: Int) -> Int {

@@ -1,10 +1,5 @@
 # Notes
 
-## Open questions
-
-- **Should a tiny remainder be offered?** It is here: a need that lacks 0.01 is offered it later for a
-  fee of 5.00, if there's no transfer to join.
-
 ## Rules that must always hold
 
 1. What I keep for myself is never touched, on any payday, and I never send money before I've earned it.
@@ -48,6 +43,8 @@
   currency's smallest unit.
 - A later date is offered only for all that a request still lacks. Bills have first call on the
   leftovers, and then flexible needs, each by rank.
+- If a need has had a part, and what it lacks is worth less than the flat fee, that's offered only on a
+  payday where it joins a transfer. It takes the earliest that the leftovers allow, or has no offer.
 - An offer joins the transfer that the plan, or an offer ahead of it, makes to its household on that
   payday, and then has no flat fee. Its exchange and percent fee are rounded up by themselves. If she
   drops the offer that it joins, it needs the flat fee that she saved there.

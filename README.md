@@ -31,9 +31,10 @@ Rosa
 4. Transfers to one household are combined to cost the least.
 5. Whatever falls short gets a later date, if the leftovers can cover it. That's only an offer: the
    money stays in her leftovers. If that payday has a transfer to the household, the offer joins it.
+   The rest of a need is offered only that way if it's worth less than the flat fee.
 
 Dates and amounts are only as good as the rates and delivery times that she assumes.
-[NOTES.md](NOTES.md) has the finer rules and the open questions.
+[NOTES.md](NOTES.md) has the finer rules.
 
 ## The budget file
 

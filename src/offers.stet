@@ -16,7 +16,8 @@ pub data Offer {
 }
 
 // Gives each short request the first date after its deadline that the leftovers can meet, in order
-// of priority. A request that they can't cover has no offer.
+// of priority. A request that they can't cover has no offer. A remainder that's worth less than the
+// flat fee has to wait for a transfer to join.
 pub fn late_offers(plan: Plan) -> List<Offer> {
   // She could make good every offer at once, and still keep to the plan.
   claim every payday in 0..plan.statements.size {
@@ -84,7 +85,7 @@ fn first_offer(plan: Plan, ahead: [Offer], request: Size, spare: [Amount]) -> Of
   }
 
   claim every payday in 0..spare.size {
-    if is_late_chance(plan, request, payday) and every later in payday..spare.size {
+    if is_late_chance(plan, ahead, request, payday) and every later in payday..spare.size {
       cost_of_the_rest(plan, ahead, request, payday) <= spare[later]
     } {
       result is some(offer) and offer.payday <= payday
@@ -112,7 +113,7 @@ fn offer_on(plan: Plan, ahead: [Offer], request: Size, payday: Size) -> Offer? {
       and makes_up_the_rest(offer, plan)
       and wastes_no_fee(offer, plan)
   } else {
-    not is_late_chance(plan, request, payday) or cost > max_amount
+    not is_late_chance(plan, ahead, request, payday) or cost > max_amount
   }
 
   asked = plan.budget.requests[request]
@@ -122,6 +123,7 @@ fn offer_on(plan: Plan, ahead: [Offer], request: Size, payday: Size) -> Offer? {
   arrives = try plan.budget.paydays[payday].date.plus_days(household.days_to_arrive)
 
   joins = request_sent_to(plan, ahead, asked.household, payday)
+  if joins is none and plan.budget.is_small_part(asked, amount) { return none }
   tariff = if joins is none { household.tariff } else { Tariff { ..household.tariff, flat_fee: 0 } }
   prove (joins is not none) == can_join(plan, ahead, request, payday)
   Offer { request, amount, payday, arrives, price: try tariff.price(amount), joins }
@@ -199,13 +201,17 @@ spec fn makes_up_the_rest(offer: Offer, plan: Plan) -> Bool {
 }
 
 // The request is short, and this payday's transfer would arrive late, on a date that the calendar
-// has.
-spec fn is_late_chance(plan: Plan, request: Int, payday: Int) -> Bool {
+// has. If it needs a transfer of its own, it has had nothing or lacks the flat fee's worth.
+spec fn is_late_chance(plan: Plan, offers: [Offer], request: Int, payday: Int) -> Bool {
   asked = plan.budget.requests.get(request) else return false
   wages = plan.budget.paydays.get(payday) else return false
+  tariff = plan.budget.households[asked.household].tariff
   lacks(plan, request) > 0
     and not plan.budget.reaches(payday, asked)
     and wages.date.plus_days(plan.budget.households[asked.household].days_to_arrive) is not none
+    and (can_join(plan, offers, request, payday)
+      or plan.promises[request] is none
+      or lacks(plan, request) * tariff.rate.sent >= tariff.flat_fee * tariff.rate.received)
 }
 
 spec fn cost_of_the_rest(plan: Plan, offers: [Offer], request: Int, payday: Int) -> Int {
@@ -234,7 +240,7 @@ spec fn has_room(plan: Plan, offers: [Offer], request: Int, payday: Int) -> Bool
 // If the rest could be sent late on some payday, it's offered then or sooner.
 spec fn is_offered_soonest(plan: Plan, offers: [Offer], request: Int) -> Bool {
   every payday in 0..plan.statements.size {
-    if is_late_chance(plan, request, payday) and has_room(plan, offers, request, payday) {
+    if is_late_chance(plan, offers, request, payday) and has_room(plan, offers, request, payday) {
       any offer in offers { offer.request == request and offer.payday <= payday }
     }
   }

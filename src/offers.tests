@@ -59,6 +59,19 @@ test "an offer names the transfer that it joins, which is the plan's if there is
   expect late_offers(alone).map(offer => offer.joins) == [none, 0]
 }
 
+test "a small remainder joins an offer ahead of it, but not one behind it" {
+  paydays = [payday(1, 50), payday(8, 200)]
+  expect offered(paydays, [need(49, due: 3), bill(100, due: 3)])
+    == [(1, 100, day(10)), (0, 4, day(10))]
+  expect offered(paydays, [need(49, due: 3), need(100, due: 3, rank: 2)]) == [(1, 100, day(10))]
+}
+
+test "a small remainder passes over a transfer if the leftovers can't cover it yet" {
+  requests = [need(49, due: 3), bill(100, due: 10), bill(100, due: 17)]
+  expect offered([payday(1, 50), payday(8, 109), payday(15, 200)], requests) == [(0, 4, day(10))]
+  expect offered([payday(1, 50), payday(8, 108), payday(15, 200)], requests) == [(0, 4, day(17))]
+}
+
 test "no date is offered past the end of the calendar" {
   last = Payday { date: Date { year: 9999, month: 12, day: 31 }, pay: 50, keep: 0 }
   expect offered([last], [bill(10, due: 3)]) == []

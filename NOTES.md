@@ -10,6 +10,7 @@
 6. I never pay for two transfers to one household on one payday.
 7. Neither the plan nor an offer has me pay a flat fee to send less than it's worth, unless that
    transfer gives someone all that they asked for.
+8. An offer that joins a transfer names one that goes to the same household on that payday.
 
 ## Other rules
 

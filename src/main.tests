@@ -62,6 +62,10 @@ test "a remainder that's worth the fee is offered a transfer of its own" with sc
   expect_case("remainder_worth_the_fee")
 }
 
+test "an offer is added to its own household's transfer" with scenarios {
+  expect_case("two_households")
+}
+
 test "a bad budget exits with 1, and a bad command line with 2" with scenarios {
   with_tool(() => {
     expect run_command("", input: family.replace("1100", "2000")) == CommandResult {

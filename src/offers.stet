@@ -169,13 +169,26 @@ spec fn tariff_on(plan: Plan, offers: [Offer], request: Int, payday: Int) -> Tar
   if can_join(plan, offers, request, payday) { Tariff { ..tariff, flat_fee: 0 } } else { tariff }
 }
 
-// The offer has its household's price, and the date on which that payday's transfer would arrive.
+// The other request's money goes to the offer's household on the offer's payday, by the plan or by
+// an offer ahead of this one.
+spec fn shares_transfer(offer: Offer, other: Int, plan: Plan, offers: [Offer]) -> Bool {
+  asked = plan.budget.requests.get(offer.request) else return false
+  named = plan.budget.requests.get(other) else return false
+  named.household == asked.household
+    and (plan.promises[other]?.payday == offer.payday
+      or plan.budget.is_ahead(other, offer.request)
+        and any ahead in offers { ahead.request == other and ahead.payday == offer.payday })
+}
+
+// The offer has its household's price, names a transfer that it really can join, and has the date
+// on which that payday's transfer would arrive.
 spec fn is_truthful(offer: Offer, plan: Plan, offers: [Offer]) -> Bool {
   budget = plan.budget
   if offer.request >= budget.requests.size or offer.payday >= budget.paydays.size { return false }
   household = budget.households[budget.requests[offer.request].household]
   tariff_on(plan, offers, offer.request, offer.payday).charges(offer.price, offer.amount)
     and (offer.joins is not none) == can_join(plan, offers, offer.request, offer.payday)
+    and (if offer.joins is some(other) { shares_transfer(offer, other, plan, offers) })
     and offer.arrives.day_number()
       == budget.paydays[offer.payday].date.day_number() + household.days_to_arrive
 }

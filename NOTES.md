@@ -26,6 +26,7 @@
   household with a bill, or with a need of its own or a higher rank that has its least amount.
   Transfers are rearranged to let it ride. It shares evenly with its rank, as far as such a transfer
   allows, before any lower rank gets anything. What can't be split evenly goes in the same order.
+- A small part has no minimum. It may be just what rounding leaves spare in a transfer, such as 0.02 PHP.
 - Every transfer carries a request that gets its least amount or more. Once a small part's amount is
   settled, that request may be one of a lower rank.
 - A flexible need can get a smaller fraction than others of its rank if it's due sooner, or if sending

@@ -95,13 +95,17 @@ Proved of every plan that the library returns, at any width:
   payday. One that fits only if something is sent early to save a fee is only tested.
 - A household gets at most one transfer on a payday. That delivers all it was promised from that payday,
   at its rate and with its fees.
+- Every transfer carries a request that gets all it asked for, or at least what the flat fee is worth.
+  So neither the plan nor an offer pays a flat fee to send less than it's worth, unless that gives
+  someone all that they asked for.
 - The date in an answer is the day on which that request's transfer arrives. "No payday is soon enough"
   is the answer just when that's so.
 - A later offer is for just what the request lacks. Its date is the day its transfer would arrive, and
-  is the earliest after the due date that the leftovers allow, after the offers ahead of it. A short
+  is the earliest after the due date that the leftovers allow, after the offers ahead of it. For a
+  remainder that's worth less than the flat fee, only paydays with a transfer to join count. A short
   request has one offer if there's such a date. She could pay for all the offers together.
 - An offer has no flat fee just when the plan, or an offer ahead of it, already sends to its household
-  on that payday. That it names the right transfer to join is only tested.
+  on that payday. It then names a request whose money goes to that household on that payday.
 - Each step that raises flexible needs together gives them the same fraction, rounded down, unless one
   already had more. What they get in the end, and that a higher rank comes first, is only tested.
 - If any search reports that it gave up early with nothing found, or the last one for fees reports
@@ -119,10 +123,11 @@ Only tested:
 - **That a narrow search refuses no bill which her leftovers cover** when it's decided, with three
   cents to spare for rounding. Another test removes the lower ranks, and expects no higher bill's fate
   to change.
-- **Equal shares.** By the same models, a flexible need gets all that's left for it, unless that's
-  worth less than its flat fee. One that gets anything has at least any fraction that all those of its
-  rank could have. Apart from a few cents, it never goes short because another of its rank has a larger
-  fraction. With the search cut short, shares may be less even, but lower needs still don't change them.
+- **Equal shares, and small parts.** By the same models, needs get the flat fee's worth first, in order.
+  Each gets all that's left for it that a transfer could carry without the lower ranks. One that gets
+  anything has at least any fraction that all those of its rank could have. Apart from a few cents, it
+  never goes short because another of its rank has a larger fraction. With the search cut short, shares
+  may be less even and a part may miss its ride, but lower needs still don't change them.
 - **The printed plan.** The command is proved to print the report of the plan for the budget that it
   read, but the report's figures aren't proved. Tests read generated plans back from their text, with
   currencies of 0 to 3 decimals, and expect every figure, name and date of the plan and its offers.

@@ -59,16 +59,8 @@ pub proof fn no_fee_is_wasted(plan: Plan, payday: Size, transfer: Transfer) {
 
   (made, household) = (plan.promises.filter_map(promise => promise), transfer.household)
   ledger.is_made_of_promises(made, payday, household)
-  prove any promise in made { promise.payday == payday and promise.household == household }
   prove every promise in made { has_ride(promise, plan.promises, plan.budget) }
-  first = made.first_where(
-    promise => promise.payday == payday and promise.household == household
-  ) else {
-    prove false
-    return
-  }
 
-  prove has_ride(first, plan.promises, plan.budget)
   prove every at, request in plan.budget.requests {
     if plan.promises[at] is some(promise)
         and promise.payday == payday

@@ -65,6 +65,11 @@ pub fn late_offers(plan: Plan) -> List<Offer> {
       cost_ahead(plan.budget, offers, request, payday) == cost_by(before, payday)
     }
 
+    // A request can't join its own offer.
+    prove every payday in 0..spare.size {
+      can_join(plan, offers, request, payday) == can_join(plan, before, request, payday)
+    }
+
     prove is_offered_soonest(plan, offers, request)
     prove every done in 0..turn { is_offered_soonest(plan, offers, queue[done]) } by {
       stays_soonest(plan, before, offer, queue[done])

@@ -1,5 +1,12 @@
 # Notes
 
+## Open question
+
+- Should "no crumbs" cover offers too? It's taken to be about the parts in the plan. An offer is for all
+  that a need still lacks, and the owner has asked before for a remainder of 0.50 PHP to be offered. So
+  a remainder of any size is still offered, and it's the flat fee alone that decides whether it has to
+  join a transfer.
+
 ## Rules that must always hold
 
 1. What I keep for myself is never touched, on any payday, and I never send money before I've earned it.
@@ -11,6 +18,8 @@
 7. Neither the plan nor an offer has me pay a flat fee to send less than it's worth, unless that
    transfer gives someone all that they asked for.
 8. An offer that joins a transfer names one that goes to the same household on that payday.
+9. No money arrives earlier than its request allows, unless no later payday is in time for it.
+10. Every rule that holds for a request holds for each repeat.
 
 ## Other rules
 
@@ -19,21 +28,30 @@
 - A bill that misses its deadline is only offered a later date, from what the flexible needs leave.
 - Each currency has one rate for the whole plan.
 - Within a rank, the bill that's due sooner is decided first, and then the one that's listed first.
-- A request's *least amount* is what its household's flat fee is worth at its rate, or all that it asks
-  for if that's less. Needs of one rank each get their least amount first, in the same order as bills.
+- A request's *smallest part* is what 100 of her currency's smallest unit is worth at its household's
+  rate, or all that it asks for if that's less. A need gets that much or nothing.
+- Its *least amount* is the same, but reckoned from the household's flat fee if that's more than 100.
+  Needs of one rank each get their least amount first, in the same order as bills.
   One that was refused still gets it if a later one frees the money, by carrying a small part.
 - A need that can't have its least amount gets a *small part*, if that can ride in a transfer to its
   household with a bill, or with a need of its own or a higher rank that has its least amount.
   Transfers are rearranged to let it ride. It shares evenly with its rank, as far as such a transfer
   allows, before any lower rank gets anything. What can't be split evenly goes in the same order.
-- A small part has no minimum. It may be just what rounding leaves spare in a transfer, such as 0.02 PHP.
+- If there isn't enough for each of those needs to have its smallest part, they get it in that order too.
 - Every transfer carries a request that gets its least amount or more. Once a small part's amount is
   settled, that request may be one of a lower rank.
 - A flexible need can get a smaller fraction than others of its rank if it's due sooner, or if sending
   it more would take another transfer whose fee she can't afford. The others share the rest evenly.
 - Money that arrives on the due date is in time. Weekends and holidays aren't counted apart.
 - Each request travels whole, in the last transfer to its household that's in time for it, though
-  rounding can then lose a bill that fits to the cent.
+  rounding can then lose a bill that fits to the cent. So it can't pass over a transfer to give a small
+  part a ride in an earlier one.
+- A request's `days_early` holds even where the extra fee leaves a bill unmet or makes shares smaller,
+  and a small part can't ride in a transfer that's too early for it. If no payday's transfer would
+  arrive within those days, it goes on the last payday that's in time for it.
+- Each repeat is a request of its own, for the whole amount. They stand in date order where their
+  request is listed, and all count toward what their household asks for.
+- A monthly repeat keeps the day of the first, or takes the last day of a shorter month.
 - A transfer leaves on the last payday that's in time for all that it carries. Until then she holds
   the money, so it's still hers if something more urgent comes up.
 - The exchange and the percent fee are rounded up to her currency's smallest unit, once for each
@@ -47,6 +65,8 @@
   leftovers, and then flexible needs, each by rank.
 - If a need has had a part, and what it lacks is worth less than the flat fee, that's offered only on a
   payday where it joins a transfer. It takes the earliest that the leftovers allow, or has no offer.
+- A repeat of a flexible need is offered only a date before the next repeat is due, or would have been
+  but for `until`. Otherwise those leftovers are free for other offers. A repeat of a bill never lapses.
 - An offer joins the transfer that the plan, or an offer ahead of it, makes to its household on that
   payday, and then has no flat fee. Its exchange and percent fee are rounded up by themselves. If she
   drops the offer that it joins, it needs the flat fee that she saved there.

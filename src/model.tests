@@ -6,18 +6,20 @@ import ./money { Rate, Tariff }
 import ./samples { bill, budget_of, home, need, payday }
 
 // A small budget in which money is short, ranks tie and fees matter. Requests aren't in any order.
+// Its figures are multiples of a step, so that they often fit exactly, whatever their size.
 pub fn small_budget(seed: u64) -> Budget {
   var rng = random.new(seed), paydays = List<Payday>(), spare = 0
+  step = [1, 20, 50][rng.below(3)]
   for week in 0..1 + rng.below(4) {
     pay = rng.below(120)
     keep = rng.below(min(spare + pay, 40) + 1)
     spare += pay - keep
-    paydays.push(payday(1 + 7 * week, pay, keep))
+    paydays.push(payday(1 + 7 * week, pay * step, keep * step))
   }
 
   var households = List<Household>()
   for _ in 0..1 + rng.below(3) {
-    var household = home(flat_fee: rng.below(15), days_to_arrive: u16(rng.below(4)))
+    var household = home(flat_fee: step * rng.below(15), days_to_arrive: u16(rng.below(4)))
     if rng.below(3) == 0 {
       household.tariff.rate = Rate { sent: 1 + rng.below(3), received: 1 + rng.below(7) }
       household.tariff.percent_fee = rng.below(2000)
@@ -28,7 +30,7 @@ pub fn small_budget(seed: u64) -> Budget {
 
   var requests = List<Request>()
   for _ in 0..2 + rng.below(6) {
-    (amount, due) = (1 + rng.below(50), 1 + rng.below(7 * paydays.size + 3))
+    (amount, due) = (step * (1 + rng.below(50)), 1 + rng.below(7 * paydays.size + 3))
     (rank, household) = (1 + rng.below(3), rng.below(households.size))
     requests.push(
       if rng.below(5) < 3 {

@@ -5,48 +5,50 @@ import ./samples { bill, budget_of, day, home, need, payday }
 import ./years
 
 fn weekly() -> List<Payday> {
-  [payday(1, 50), payday(8, 50), payday(15, 50), payday(22, 50)]
+  [payday(1, 50_00), payday(8, 50_00), payday(15, 50_00), payday(22, 50_00)]
 }
 
-// Each offer's request, amount and date. A transfer costs 5 and takes 2 days.
+// Each offer's request, amount and date. A transfer costs 5.00 and takes 2 days.
 fn offered(paydays: [Payday], requests: [Request]) -> List<(Int, Int, Date)> {
-  plan = planner.make_plan(budget_of(paydays, [home(5, days_to_arrive: 2)], requests)).plan
+  plan = planner.make_plan(budget_of(paydays, [home(5_00, days_to_arrive: 2)], requests)).plan
   late_offers(plan).map(offer => (Int(offer.request), Int(offer.amount), offer.arrives))
 }
 
 test "an unmet bill is offered the first date that covers it and its fee" {
-  expect offered(weekly(), [bill(95, due: 3)]) == [(0, 95, day(10))]
-  expect offered(weekly(), [bill(96, due: 3)]) == [(0, 96, day(17))]
-  expect offered(weekly(), [bill(196, due: 3)]) == []
+  expect offered(weekly(), [bill(95_00, due: 3)]) == [(0, 95_00, day(10))]
+  expect offered(weekly(), [bill(95_01, due: 3)]) == [(0, 95_01, day(17))]
+  expect offered(weekly(), [bill(195_01, due: 3)]) == []
 }
 
 test "a bill that's already overdue is offered the first payday" {
-  expect offered(weekly(), [bill(10, due: -30)]) == [(0, 10, day(3))]
+  expect offered(weekly(), [bill(10_00, due: -30)]) == [(0, 10_00, day(3))]
 }
 
 test "a need is offered what it still lacks, and one that's met has no offer" {
-  expect offered(weekly(), [need(80, due: 3), need(10, due: 30)]) == [(0, 35, day(10))]
+  expect offered(weekly(), [need(80_00, due: 3), need(10_00, due: 30)]) == [(0, 35_00, day(10))]
 }
 
 test "the same leftovers aren't offered twice, and the higher rank has them first" {
-  expect offered(weekly(), [bill(90, due: 3, rank: 2), bill(90, due: 3, rank: 1)])
-    == [(1, 90, day(10)), (0, 90, day(24))]
+  expect offered(weekly(), [bill(90_00, due: 3, rank: 2), bill(90_00, due: 3, rank: 1)])
+    == [(1, 90_00, day(10)), (0, 90_00, day(24))]
 }
 
 test "money that's held for a later bill isn't offered" {
-  expect offered(weekly(), [bill(60, due: 3), bill(120, due: 17, rank: 2)]) == [(0, 60, day(24))]
+  expect offered(weekly(), [bill(60_00, due: 3), bill(120_00, due: 17, rank: 2)])
+    == [(0, 60_00, day(24))]
 }
 
 test "an offer needs no second fee on a payday that already has a transfer to its household" {
-  requests = [bill(100, due: 3), bill(200, due: 10, rank: 2)]
-  expect offered([payday(1, 50), payday(8, 255)], requests) == [(0, 100, day(10))]
-  expect offered([payday(1, 50), payday(8, 254)], requests) == []
+  requests = [bill(100_00, due: 3), bill(200_00, due: 10, rank: 2)]
+  expect offered([payday(1, 50_00), payday(8, 255_00)], requests) == [(0, 100_00, day(10))]
+  expect offered([payday(1, 50_00), payday(8, 254_99)], requests) == []
 }
 
 test "two offers to one household on one payday share a fee" {
-  requests = [bill(100, due: 3), bill(100, due: 3)]
-  expect offered([payday(1, 0), payday(8, 205)], requests) == [(0, 100, day(10)), (1, 100, day(10))]
-  expect offered([payday(1, 0), payday(8, 204)], requests) == [(0, 100, day(10))]
+  requests = [bill(100_00, due: 3), bill(100_00, due: 3)]
+  expect offered([payday(1, 0), payday(8, 205_00)], requests)
+    == [(0, 100_00, day(10)), (1, 100_00, day(10))]
+  expect offered([payday(1, 0), payday(8, 204_99)], requests) == [(0, 100_00, day(10))]
 }
 
 test "an offer names the transfer that it joins, which is the plan's if there is one" {
@@ -60,21 +62,24 @@ test "an offer names the transfer that it joins, which is the plan's if there is
 }
 
 test "a small remainder joins an offer ahead of it, but not one behind it" {
-  paydays = [payday(1, 50), payday(8, 200)]
-  expect offered(paydays, [need(49, due: 3), bill(100, due: 3)])
-    == [(1, 100, day(10)), (0, 4, day(10))]
-  expect offered(paydays, [need(49, due: 3), need(100, due: 3, rank: 2)]) == [(1, 100, day(10))]
+  paydays = [payday(1, 50_00), payday(8, 200_00)]
+  expect offered(paydays, [need(49_00, due: 3), bill(100_00, due: 3)])
+    == [(1, 100_00, day(10)), (0, 4_00, day(10))]
+  expect offered(paydays, [need(49_00, due: 3), need(100_00, due: 3, rank: 2)])
+    == [(1, 100_00, day(10))]
 }
 
 test "a small remainder passes over a transfer if the leftovers can't cover it yet" {
-  requests = [need(49, due: 3), bill(100, due: 10), bill(100, due: 17)]
-  expect offered([payday(1, 50), payday(8, 109), payday(15, 200)], requests) == [(0, 4, day(10))]
-  expect offered([payday(1, 50), payday(8, 108), payday(15, 200)], requests) == [(0, 4, day(17))]
+  requests = [need(49_00, due: 3), bill(100_00, due: 10), bill(100_00, due: 17)]
+  expect offered([payday(1, 50_00), payday(8, 109_00), payday(15, 200_00)], requests)
+    == [(0, 4_00, day(10))]
+  expect offered([payday(1, 50_00), payday(8, 108_99), payday(15, 200_00)], requests)
+    == [(0, 4_00, day(17))]
 }
 
 test "no date is offered past the end of the calendar" {
-  last = Payday { date: Date { year: 9999, month: 12, day: 31 }, pay: 50, keep: 0 }
-  expect offered([last], [bill(10, due: 3)]) == []
+  last = Payday { date: Date { year: 9999, month: 12, day: 31 }, pay: 50_00, keep: 0 }
+  expect offered([last], [bill(10_00, due: 3)]) == []
 }
 
 // A part that's priced by itself may round up its exchange and its percent fee, and pay that fee on

@@ -3,9 +3,9 @@ import ./samples { bill, budget_of, day, home, need, payday }
 fn empty_plan() -> Plan {
   Plan.empty(
     budget_of(
-      [payday(1, 100, keep: 40), payday(15, 100, keep: 40)],
-      [home(5, days_to_arrive: 2), home(5)],
-      [bill(30, due: 16), need(200, due: 17), bill(1, due: 2)],
+      [payday(1, 1000, keep: 400), payday(15, 1000, keep: 400)],
+      [home(50, days_to_arrive: 2), home(50)],
+      [bill(300, due: 16), need(2000, due: 17), bill(1, due: 2)],
     )
   )
 }
@@ -16,26 +16,26 @@ fn promise(amount: Int, payday: Int, household: Int = 0) -> Promise? {
 
 test "an empty plan leaves her everything, and says why each request is unmet" {
   plan = empty_plan()
-  expect plan.totals() == Totals { income: 200, kept: 80, sent: 0, fees: 0, left_over: 120 }
+  expect plan.totals() == Totals { income: 2000, kept: 800, sent: 0, fees: 0, left_over: 1200 }
   expect [plan.answer(0), plan.answer(1), plan.answer(2)] == [:no_money, :no_money, :too_soon]
 }
 
 test "each relative is told the day that their money arrives" {
   var plan = empty_plan()
-  expect plan.revise([promise(30, 0), promise(70, 1), none])
+  expect plan.revise([promise(300, 0), promise(700, 1), none])
   expect plan.answer(0) == :in_full(day(3))
-  expect plan.answer(1) == :in_part(70, day(17))
-  expect plan.totals() == Totals { income: 200, kept: 80, sent: 100, fees: 10, left_over: 10 }
+  expect plan.answer(1) == :in_part(700, day(17))
+  expect plan.totals() == Totals { income: 2000, kept: 800, sent: 1000, fees: 100, left_over: 100 }
 }
 
 test "a bill isn't paid in part, too much, late or to the wrong household" {
   var plan = empty_plan()
   wrong = each(
-    promise(29, 0),
-    promise(31, 0),
-    promise(30, 1),
-    promise(30, 2),
-    promise(30, 0, household: 1),
+    promise(299, 0),
+    promise(301, 0),
+    promise(300, 1),
+    promise(300, 2),
+    promise(300, 0, household: 1),
   )
   expect not plan.revise([wrong, none, none])
   expect plan == empty_plan()
@@ -43,24 +43,29 @@ test "a bill isn't paid in part, too much, late or to the wrong household" {
 
 test "promises that she can't afford are refused" {
   var plan = empty_plan()
-  expect not plan.revise([promise(30, 0), promise(81, 1), none])
+  expect not plan.revise([promise(300, 0), promise(801, 1), none])
   expect plan == empty_plan()
 }
 
 test "a transfer is refused unless it carries a request's least amount" {
   var plan = Plan.empty(
     budget_of(
-      [payday(1, 100), payday(8, 100)],
-      [home(10), home(10)],
-      [need(50, due: 8), need(50, due: 8), bill(1, due: 8), bill(30, due: 8, household: 1)],
+      [payday(1, 100_00), payday(8, 100_00)],
+      [home(10_00), home(10_00)],
+      [
+        need(50_00, due: 8),
+        need(50_00, due: 8),
+        bill(1_00, due: 8),
+        bill(30_00, due: 8, household: 1),
+      ],
     )
   )
-  expect not plan.revise([promise(9, 0), none, none, none])
-  expect not plan.revise([promise(9, 0), promise(9, 0), none, none])
-  expect not plan.revise([promise(9, 0), none, promise(1, 1), none])
-  expect not plan.revise([promise(9, 0), none, none, promise(30, 0, household: 1)])
+  expect not plan.revise([promise(9_99, 0), none, none, none])
+  expect not plan.revise([promise(9_99, 0), promise(9_99, 0), none, none])
+  expect not plan.revise([promise(9_99, 0), none, promise(1_00, 1), none])
+  expect not plan.revise([promise(9_99, 0), none, none, promise(30_00, 0, household: 1)])
 
-  expect plan.revise([promise(10, 0), none, none, none])
-  expect plan.revise([promise(9, 0), promise(10, 0), none, none])
-  expect plan.revise([promise(1, 0), promise(1, 0), promise(1, 0), none])
+  expect plan.revise([promise(10_00, 0), none, none, none])
+  expect plan.revise([promise(9_99, 0), promise(10_00, 0), none, none])
+  expect plan.revise([promise(1_00, 0), promise(1_00, 0), promise(1_00, 0), none])
 }

@@ -109,76 +109,80 @@ test "a narrow search doesn't refuse a bill that fits if nothing is sent early" 
 
 test "bills are set aside first, and flexible needs get the rest by rank" {
   requests = [
-    need(30, due: 1, rank: 1),
-    need(90, due: 1, rank: 2),
-    bill(40, due: 1, rank: 3),
-    need(9, due: 1, rank: 4),
+    need(30_00, due: 1, rank: 1),
+    need(90_00, due: 1, rank: 2),
+    bill(40_00, due: 1, rank: 3),
+    need(9_00, due: 1, rank: 4),
   ]
-  expect answers([payday(1, 100)], [home(5)], requests)
-    == [:in_full(day(1)), :in_part(25, day(1)), :in_full(day(1)), :no_money]
+  expect answers([payday(1, 100_00)], [home(5_00)], requests)
+    == [:in_full(day(1)), :in_part(25_00, day(1)), :in_full(day(1)), :no_money]
 }
 
 test "needs of one rank get the same fraction, after each household's fee" {
-  requests = [need(200, due: 1), need(100, due: 1, household: 1)]
-  expect answers([payday(1, 100)], [home(5), home(5)], requests)
-    == [:in_part(60, day(1)), :in_part(30, day(1))]
+  requests = [need(200_00, due: 1), need(100_00, due: 1, household: 1)]
+  expect answers([payday(1, 100_00)], [home(5_00), home(5_00)], requests)
+    == [:in_part(60_00, day(1)), :in_part(30_00, day(1))]
 }
 
 test "a cent that can't be split goes to the first in line" {
-  expect answers([payday(1, 11)], [home()], [need(50, due: 1), need(50, due: 1)])
-    == [:in_part(6, day(1)), :in_part(5, day(1))]
+  expect answers([payday(1, 11_01)], [home()], [need(50_00, due: 1), need(50_00, due: 1)])
+    == [:in_part(5_51, day(1)), :in_part(5_50, day(1))]
 }
 
 test "a need that's due early doesn't hold down the others of its rank" {
-  requests = [need(100, due: 1), need(100, due: 8), need(200, due: 8)]
-  expect answers([payday(1, 10), payday(8, 150)], [home()], requests)
-    == [:in_part(10, day(1)), :in_part(50, day(8)), :in_part(100, day(8))]
+  requests = [need(100_00, due: 1), need(100_00, due: 8), need(200_00, due: 8)]
+  expect answers([payday(1, 10_00), payday(8, 150_00)], [home()], requests)
+    == [:in_part(10_00, day(1)), :in_part(50_00, day(8)), :in_part(100_00, day(8))]
 }
 
 // The last need rides with the bill, and she can't afford a transfer of its own to send it more.
 test "a need that's held down by a fee doesn't stop the others from sharing evenly" {
   requests = [
-    bill(10, due: 1),
-    need(100, due: 8, household: 1),
-    need(100, due: 8, household: 1),
-    need(100, due: 15),
+    bill(10_00, due: 1),
+    need(100_00, due: 8, household: 1),
+    need(100_00, due: 8, household: 1),
+    need(100_00, due: 15),
   ]
-  expect answers([payday(1, 40), payday(8, 49), payday(15, 0)], [home(10), home()], requests)
-    == [:in_full(day(1)), :in_part(25, day(8)), :in_part(24, day(8)), :in_part(20, day(1))]
+  expect answers(
+    [payday(1, 40_00), payday(8, 49_00), payday(15, 0)],
+    [home(10_00), home()],
+    requests,
+  ) == [:in_full(day(1)), :in_part(24_50, day(8)), :in_part(24_50, day(8)), :in_part(20_00, day(1))]
 }
 
 test "a part that's worth less than its fee isn't sent alone, but a small need is met in full" {
-  expect answers([payday(1, 19)], [home(10)], [need(50, due: 1)]) == [:no_money]
-  expect answers([payday(1, 20)], [home(10)], [need(50, due: 1)]) == [:in_part(10, day(1))]
-  expect answers([payday(1, 19)], [home(10)], [need(3, due: 1)]) == [:in_full(day(1))]
+  expect answers([payday(1, 19_99)], [home(10_00)], [need(50_00, due: 1)]) == [:no_money]
+  expect answers([payday(1, 20_00)], [home(10_00)], [need(50_00, due: 1)])
+    == [:in_part(10_00, day(1))]
+  expect answers([payday(1, 19_00)], [home(10_00)], [need(3_00, due: 1)]) == [:in_full(day(1))]
 }
 
 // The bill goes early to carry the first need's part, which leaves nothing on the first payday. The
 // last need can carry that part instead.
 test "a need gets its least amount if a later one of its rank frees the money for it" {
   requests = [
-    bill(100, due: 8),
-    need(60, due: 1),
-    need(50, due: 1, rank: 2, household: 1),
-    need(1, due: 1, rank: 2),
+    bill(100_00, due: 8),
+    need(60_00, due: 1),
+    need(50_00, due: 1, rank: 2, household: 1),
+    need(1_00, due: 1, rank: 2),
   ]
-  expect answers([payday(1, 130), payday(8, 40)], [home(25), home(5)], requests)
-    == [:in_full(day(8)), :in_part(5, day(1)), :in_part(9, day(1)), :in_full(day(1))]
+  expect answers([payday(1, 130_00), payday(8, 40_00)], [home(25_00), home(5_00)], requests)
+    == [:in_full(day(8)), :in_part(5_00, day(1)), :in_part(9_00, day(1)), :in_full(day(1))]
 }
 
 test "a small part never rests on a lower rank, but may move into a lower rank's transfer" {
-  (paydays, homes) = ([payday(1, 128), payday(8, 46)], [home(25)])
-  requests = [bill(100, due: 1), need(60, due: 8), need(10, due: 8, rank: 2)]
+  (paydays, homes) = ([payday(1, 128_00), payday(8, 46_00)], [home(25_00)])
+  requests = [bill(100_00, due: 1), need(60_00, due: 8), need(10_00, due: 8, rank: 2)]
   expect answers(paydays, homes, requests)
-    == [:in_full(day(1)), :in_part(3, day(8)), :in_full(day(8))]
-  expect answers([payday(1, 49)], homes, requests[1..]) == [:no_money, :in_full(day(1))]
+    == [:in_full(day(1)), :in_part(3_00, day(8)), :in_full(day(8))]
+  expect answers([payday(1, 49_00)], homes, requests[1..]) == [:no_money, :in_full(day(1))]
 }
 
 // For the same fees, the last need and the bill could go on the second payday, without the part.
 test "a small part isn't left alone when a lower rank's transfer could take its bill away" {
-  requests = [bill(100, due: 15), need(60, due: 1), need(1, due: 8, rank: 2)]
-  expect answers([payday(1, 130), payday(8, 40), payday(15, 0)], [home(25)], requests)
-    == [:in_full(day(15)), :in_part(5, day(1)), :in_full(day(1))]
+  requests = [bill(100_00, due: 15), need(60_00, due: 1), need(1_00, due: 8, rank: 2)]
+  expect answers([payday(1, 130_00), payday(8, 40_00), payday(15, 0)], [home(25_00)], requests)
+    == [:in_full(day(15)), :in_part(5_00, day(1)), :in_full(day(1))]
 }
 
 fn amounts_sent(plan: Plan) -> List<Int> {

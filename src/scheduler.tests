@@ -10,15 +10,16 @@ fn paydays_for(budget: Budget, amounts: [Amount]) -> List<Size?>? {
 }
 
 test "a small part rides with an earlier bill or a later one, whichever she can afford" {
-  requests = [bill(20, due: 1), need(50, due: 8), bill(30, due: 15)]
-  early = budget_of([payday(1, 39), payday(8, 0), payday(15, 40)], [home(10)], requests)
-  expect paydays_for(early, [20, 9, 30]) == [0, 0, 2]
+  requests = [bill(20_00, due: 1), need(50_00, due: 8), bill(30_00, due: 15)]
+  early = budget_of([payday(1, 39_00), payday(8, 0), payday(15, 40_00)], [home(10_00)], requests)
+  expect paydays_for(early, [20_00, 9_00, 30_00]) == [0, 0, 2]
 
-  late = budget_of([payday(1, 38), payday(8, 41), payday(15, 0)], [home(10)], requests)
-  expect paydays_for(late, [20, 9, 30]) == [0, 1, 1]
+  late = budget_of([payday(1, 38_99), payday(8, 40_01), payday(15, 0)], [home(10_00)], requests)
+  expect paydays_for(late, [20_00, 9_00, 30_00]) == [0, 1, 1]
 
-  neither = budget_of([payday(1, 38), payday(8, 40), payday(15, 99)], [home(10)], requests)
-  expect paydays_for(neither, [20, 9, 30]) is none
+  neither =
+    budget_of([payday(1, 38_99), payday(8, 40_00), payday(15, 99_00)], [home(10_00)], requests)
+  expect paydays_for(neither, [20_00, 9_00, 30_00]) is none
 }
 
 test "small parts are sent just when the model can send them, and as cheaply" (seed: u64) {

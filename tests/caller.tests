@@ -17,20 +17,29 @@ fn january(day: u8) -> Date { Date { year: 2027, month: 1, day } }
 
 test "a caller can build a budget, and get its answers, transfers, totals and offers" {
   dollars = Currency.iso("USD")
-  tariff = Tariff { rate: Rate { sent: 1, received: 1 }, flat_fee: 5 }
+  tariff = Tariff { rate: Rate { sent: 1, received: 1 }, flat_fee: 5_00 }
   budget = Budget.new(
     dollars,
     [
-      Payday { date: january(1), pay: 100, keep: 40 },
-      Payday { date: january(8), pay: 100, keep: 40 },
+      Payday { date: january(1), pay: 100_00, keep: 40_00 },
+      Payday { date: january(8), pay: 100_00, keep: 40_00 },
     ],
     [Household { name: "Nanay", currency: dollars, tariff }],
-    [Request { name: "Food", household: 0, kind: :flexible, rank: 1, amount: 80, due: january(2) }],
+    [
+      Request {
+        name: "Food",
+        household: 0,
+        kind: :flexible,
+        rank: 1,
+        amount: 80_00,
+        due: january(2),
+      },
+    ],
   )
 
   plan = sendhome.make_plan(budget).plan
-  expect plan.answer(0) == :in_part(55, january(1))
-  expect plan.statements[0].transfers.map(transfer => transfer.price.total()) == [60]
-  expect plan.totals().left_over == 60
+  expect plan.answer(0) == :in_part(55_00, january(1))
+  expect plan.statements[0].transfers.map(transfer => transfer.price.total()) == [60_00]
+  expect plan.totals().left_over == 60_00
   expect sendhome.late_offers(plan).map(offer => offer.arrives) == [january(8)]
 }

@@ -66,6 +66,10 @@ test "an offer is added to its own household's transfer" with scenarios {
   expect_case("two_households")
 }
 
+test "a need gets 1.00 or nothing, and is then offered a later date" with scenarios {
+  expect_case("no_crumbs")
+}
+
 test "a bad budget exits with 1, and a bad command line with 2" with scenarios {
   with_tool(() => {
     expect run_command("", input: family.replace("1100", "2000")) == CommandResult {

@@ -49,11 +49,18 @@ pub fn transfer_cost(tariff: Tariff, amount: Int) -> Int {
   sent + tariff.flat_fee + (sent * tariff.percent_fee).ceil_div(10_000)
 }
 
-// What its household's flat fee is worth, or all that it asks for if that's less.
+// What 100 cents are worth, or all that it asks for if that's less.
+pub fn smallest_part(budget: Budget, request: Int) -> Int {
+  asked = budget.requests[request]
+  rate = budget.households[asked.household].tariff.rate
+  min((100 * rate.received).ceil_div(rate.sent), asked.amount)
+}
+
+// What its household's flat fee or 100 cents are worth, or all that it asks for if that's less.
 pub fn least_amount(budget: Budget, request: Int) -> Int {
   asked = budget.requests[request]
   tariff = budget.households[asked.household].tariff
-  min(max((tariff.flat_fee * tariff.rate.received).ceil_div(tariff.rate.sent), 1), asked.amount)
+  min((max(tariff.flat_fee, 100) * tariff.rate.received).ceil_div(tariff.rate.sent), asked.amount)
 }
 
 // For each request: all of it, just its least amount, or less than that.
@@ -62,13 +69,21 @@ pub fn mixed_amounts(budget: Budget, seed: u64) -> List<Int> {
   List.filled_by(budget.requests.size, at => {
     (asked, least) = (budget.requests[at], least_amount(budget, at))
     if asked.kind == :bill { return Int(asked.amount) }
-    [Int(asked.amount), least, least - 1, rng.below(least)][rng.below(4)]
+    smallest = smallest_part(budget, at)
+    [Int(asked.amount), least, least - 1, smallest, smallest - 1, rng.below(least)][rng.below(6)]
   })
 }
 
 // The most that she can have left after sending these amounts, or none if she can't send them. It
 // tries every payday for every request.
-pub fn most_left_over(budget: Budget, amounts: [Int]) -> Int? { best_after(budget, amounts, []) }
+pub fn most_left_over(budget: Budget, amounts: [Int]) -> Int? {
+  if has_crumb(budget, amounts) { return none }
+  best_after(budget, amounts, [])
+}
+
+pub fn has_crumb(budget: Budget, amounts: [Int]) -> Bool {
+  any at, amount in amounts { 0 < amount < smallest_part(budget, at) }
+}
 
 fn best_after(budget: Budget, amounts: [Int], chosen: [Int]) -> Int? {
   if chosen.size == amounts.size { return left_over(budget, amounts, chosen) }

@@ -128,7 +128,10 @@ fn offer_on(plan: Plan, ahead: [Offer], request: Size, payday: Size) -> Offer? {
   arrives = try plan.budget.paydays[payday].date.plus_days(household.days_to_arrive)
 
   joins = request_sent_to(plan, ahead, asked.household, payday)
-  if joins is none and plan.budget.is_small_part(asked, amount) { return none }
+  if joins is none and plan.budget.is_part_under(asked, amount, household.tariff.flat_fee) {
+    return none
+  }
+
   tariff = if joins is none { household.tariff } else { Tariff { ..household.tariff, flat_fee: 0 } }
   prove (joins is not none) == can_join(plan, ahead, request, payday)
   Offer { request, amount, payday, arrives, price: try tariff.price(amount), joins }

@@ -77,6 +77,12 @@ test "a small remainder passes over a transfer if the leftovers can't cover it y
     == [(0, 4_00, day(17))]
 }
 
+test "a remainder that's worth the flat fee has its own transfer, even if it's under 100 cents" {
+  budget = budget_of([payday(1, 4_80), payday(8, 5_00)], [home(30)], [need(5_00, due: 1)])
+  expect late_offers(planner.make_plan(budget).plan).map(offer => (offer.amount, offer.joins))
+    == [(50, none)]
+}
+
 test "no date is offered past the end of the calendar" {
   last = Payday { date: Date { year: 9999, month: 12, day: 31 }, pay: 50_00, keep: 0 }
   expect offered([last], [bill(10_00, due: 3)]) == []

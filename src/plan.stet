@@ -26,7 +26,16 @@ spec fn honors(promise: Promise, request: Request, budget: Budget) -> Bool {
     and promise.payday < budget.paydays.size
     and arrival(budget, promise) <= request.due.day_number()
     and promise.amount <= request.amount
+    and is_worth_telling(promise, request, budget)
     and if request.kind == :bill { promise.amount == request.amount }
+}
+
+// It's all that was asked for, or is worth at least 100 of her currency's smallest unit.
+spec fn is_worth_telling(promise: Promise, request: Request, budget: Budget) -> Bool {
+  require promise.household < budget.households.size
+
+  rate = budget.households[promise.household].tariff.rate
+  promise.amount == request.amount or promise.amount * rate.sent >= 100 * rate.received
 }
 
 spec fn arrival(budget: Budget, promise: Promise) -> Int {
@@ -125,7 +134,7 @@ fn meets_terms(promise: Promise, request: Request, budget: Budget) -> Bool {
 
   budget.is_in_time(promise.payday, request) and match request.kind {
     :bill => promise.amount == request.amount
-    :flexible => promise.amount <= request.amount
+    :flexible => promise.amount <= request.amount and not budget.is_crumb(request, promise.amount)
   }
 }
 

@@ -69,3 +69,9 @@ test "a transfer is refused unless it carries a request's least amount" {
   expect plan.revise([promise(9_99, 0), promise(10_00, 0), none, none])
   expect plan.revise([promise(1_00, 0), promise(1_00, 0), promise(1_00, 0), none])
 }
+
+test "a crumb is refused, even beside a bill" {
+  var plan = empty_plan()
+  expect not plan.revise([promise(300, 0), promise(99, 0), none])
+  expect plan.revise([promise(300, 0), promise(100, 0), none])
+}

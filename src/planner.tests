@@ -157,6 +157,26 @@ test "a part that's worth less than its fee isn't sent alone, but a small need i
   expect answers([payday(1, 19_00)], [home(10_00)], [need(3_00, due: 1)]) == [:in_full(day(1))]
 }
 
+test "however low the flat fee, a part is worth at least 100 cents" {
+  fee = each(0, 99)
+  expect answers([payday(1, fee + 99)], [home(fee)], [need(5_00, due: 1)]) == [:no_money]
+  expect answers([payday(1, fee + 100)], [home(fee)], [need(5_00, due: 1)])
+    == [:in_part(100, day(1))]
+}
+
+test "a need that asks for less than 100 cents gets all or nothing" {
+  requests = [bill(10_00, due: 1), need(80, due: 1)]
+  expect answers([payday(1, 15_79)], [home(5_00)], requests) == [:in_full(day(1)), :no_money]
+  expect answers([payday(1, 15_80)], [home(5_00)], requests) == [:in_full(day(1)), :in_full(day(1))]
+}
+
+test "if there isn't 100 cents for each need of a rank, the first in line share it all" {
+  requests = [need(9_00, due: 2), need(9_00, due: 2), need(9_00, due: 1), bill(10_00, due: 1)]
+  fee = each(0, 5_00)
+  expect answers([payday(1, fee + 12_50)], [home(fee)], requests)
+    == [:in_part(1_25, day(1)), :no_money, :in_part(1_25, day(1)), :in_full(day(1))]
+}
+
 // The bill goes early to carry the first need's part, which leaves nothing on the first payday. The
 // last need can carry that part instead.
 test "a need gets its least amount if a later one of its rank frees the money for it" {

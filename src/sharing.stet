@@ -14,10 +14,11 @@ pub fn share_among(edit scheduler: Scheduler, needs: [Size]) {
 
   give_least_amounts(edit scheduler, needs)
 
-  // The others start from the smallest part, if there's a transfer that it can ride in.
+  // The others start from their smallest parts, in order, if there's a transfer to ride in.
   var admitted = List<Size>()
   for need in needs {
-    if scheduler.plan.promises[need] is not none or scheduler.try_amount(need, 1) {
+    smallest = scheduler.plan.budget.smallest_part(scheduler.plan.budget.requests[need])
+    if scheduler.plan.promises[need] is not none or scheduler.try_amount(need, smallest) {
       admitted.push(need)
     }
   }

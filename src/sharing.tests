@@ -24,11 +24,16 @@ fn sharers(plan: Plan, rank: Int) -> List<Int> {
   })
 }
 
-// This fraction of a need, or else what it starts from: its least amount, or one unit if it only
-// has a small part.
+// This fraction of a need, or else what it starts from: its least amount, or its smallest part if
+// it has less than that.
 fn share(plan: Plan, need: Int, numerator: Int, denominator: Int) -> Int {
   (asked, least) = (plan.budget.requests[need].amount, model.least_amount(plan.budget, need))
-  start = if amount_of(plan.promises[need]) >= least { least } else { 1 }
+  start = if amount_of(plan.promises[need]) >= least {
+    least
+  } else {
+    model.smallest_part(plan.budget, need)
+  }
+
   min(asked, max(asked * numerator / denominator, start))
 }
 
@@ -48,8 +53,8 @@ fn crowded(budget: Budget) -> Budget {
 
 fn planned(budget: Budget) -> Plan { planner.make_plan(budget, years.exhaustive_width).plan }
 
-// Each need's part can be sent without the lower ranks, and neither one more unit nor its least
-// amount could be.
+// Each need's part can be sent without the lower ranks, and one more unit, its smallest part or
+// its least amount couldn't be.
 fn expect_all_that_is_left(plan: Plan, most_left_over: fn(Budget, [Int]) -> Int?) {
   for need, request in plan.budget.requests {
     if request.kind != :flexible { continue }
@@ -58,8 +63,8 @@ fn expect_all_that_is_left(plan: Plan, most_left_over: fn(Budget, [Int]) -> Int?
 
     sent = amounts[need]
     if sent == request.amount { continue }
-    for more in [sent + 1, max(sent + 1, model.least_amount(plan.budget, need))] {
-      amounts[need] = more
+    for more in [1, model.smallest_part(plan.budget, need), model.least_amount(plan.budget, need)] {
+      amounts[need] = max(sent + 1, more)
       expect most_left_over(plan.budget, amounts) is none
     }
   }
@@ -78,19 +83,27 @@ test "so it does over a whole year" (seed: u64) {
   expect_all_that_is_left(planned(crowded(years.year_budget(seed))), years.most_left_over)
 }
 
-test "the needs of a rank get their least amounts in order, before any small part" (seed: u64) {
+test "the needs of a rank get their least amounts in order, and then their smallest parts" (
+  seed: u64,
+) {
   for offset in 0..u64(10) {
     plan = planned(crowded(model.small_budget(seed +% offset)))
     for rank in 1..=2 {
       var amounts = without_lower_ranks(plan, rank - 1)
-      for need in model.pecking_order(plan.budget) {
-        request = plan.budget.requests[need]
-        if request.kind != :flexible or request.rank != rank { continue }
-        amounts[need] = model.least_amount(plan.budget, need)
-        if years.most_left_over(plan.budget, amounts) is none { amounts[need] = 0 }
-        expect amount_of(plan.promises[need]) >= amounts[need]
-      }
+      expect_in_order(plan, rank, edit amounts, model.least_amount)
+      expect_in_order(plan, rank, edit amounts, model.smallest_part)
     }
+  }
+}
+
+// Each need of the rank that has nothing in `amounts` gets `part`, if that fits with those ahead.
+fn expect_in_order(plan: Plan, rank: Int, edit amounts: List<Int>, part: fn(Budget, Int) -> Int) {
+  for need in model.pecking_order(plan.budget) {
+    request = plan.budget.requests[need]
+    if request.kind != :flexible or request.rank != rank or amounts[need] > 0 { continue }
+    amounts[need] = part(plan.budget, need)
+    if years.most_left_over(plan.budget, amounts) is none { amounts[need] = 0 }
+    expect amount_of(plan.promises[need]) >= amounts[need]
   }
 }
 

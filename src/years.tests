@@ -91,7 +91,7 @@ fn due_by_last_payday(budget: Budget, amounts: [Int]) -> List<List<Int>> {
 // As `model.most_left_over`. It follows every way of combining each household's transfers for as
 // long as she has the money, without looking ahead.
 pub fn most_left_over(budget: Budget, amounts: [Int]) -> Int? {
-  if not are_reachable(budget, amounts) { return none }
+  if not are_reachable(budget, amounts) or model.has_crumb(budget, amounts) { return none }
   due = due_by_last_payday(budget, amounts)
   carriers = due_by_last_payday(budget, without_small_parts(budget, amounts))
 

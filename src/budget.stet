@@ -15,6 +15,7 @@ pub type Kind = bill | flexible
 pub type Rank = Int where it >= 1
 
 // `household` is a position in the budget's households, and `amount` is in that one's currency.
+// Its money arrives at most `days_early` before it's due, unless no later payday is in time.
 pub data Request {
   name: Text,
   household: Size,
@@ -22,6 +23,7 @@ pub data Request {
   rank: Rank,
   amount: PositiveAmount,
   due: Date,
+  days_early: u16? = none,
 }
 
 // Paydays, households and requests are known elsewhere by their positions in these lists.
@@ -141,6 +143,24 @@ pub fn Budget.last_chance(self, request: Request) -> Size? {
   }
 
   none
+}
+
+// The last payday that's in time for a request is never too early for it.
+pub fn Budget.is_too_early(self, payday: Size, request: Request) -> Bool {
+  require payday < @paydays.size, request.household < @households.size
+
+  days_early = request.days_early else return false
+  @arrival_day(payday, request.household) + days_early < request.due.day_number()
+    and payday < (@last_chance(request) else 0)
+}
+
+// Returns the first payday that isn't too early for the request.
+pub fn Budget.first_chance(self, request: Request) -> Size {
+  require request.household < @households.size
+
+  var payday: Size = 0
+  while payday < @paydays.size and @is_too_early(payday, request) { payday += 1 }
+  payday
 }
 
 // Whether `amount` is only part of the request, and is worth less than `worth` of her wages.

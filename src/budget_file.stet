@@ -44,9 +44,11 @@ data RequestEntry {
   rank: Rank,
   amount: AskedMoney,
   due: Date,
+  days_early: u16? = none,
 }
 
 BudgetFile is Json
+RequestEntry is Json { null_is_none = false }
 
 // `message` says what to mend, in her words.
 pub data Invalid { message: Text }
@@ -136,6 +138,7 @@ fn read_request(
     rank: entry.rank,
     amount,
     due: entry.due,
+    days_early: entry.days_early,
   }
 }
 

@@ -79,6 +79,19 @@ test "a field that's missing, misspelled or out of range is named" {
   expect refusal(`"currency": "VND"`, `"currency": "vnd"`).contains("three capital letters")
 }
 
+// The sample, with more fields in its request.
+fn with_fields(fields: Str) -> Text { sample.replace(`"rank": 2`, "\"rank\": 2, {fields}") }
+
+fn refusal_of(fields: Str) -> Text { refusal(sample, with_fields(fields)) }
+
+test "days_early is a whole number from 0 to 65535" {
+  days = each(0, 65535)
+  expect read(with_fields("\"days_early\": {days}")).requests[0].days_early == u16(days)
+
+  bad = each("-1", "65536", "1.5", `"7"`, "null")
+  expect refusal_of("\"days_early\": {bad}").contains("requests[0].days_early")
+}
+
 // A currency's code, and how many of its smallest unit make 1.
 const currencies: List<(Text, Int)> = [("JPY", 1), ("VND", 1), ("USD", 100), ("KWD", 1000)]
 

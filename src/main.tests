@@ -70,6 +70,10 @@ test "a need gets 1.00 or nothing, and is then offered a later date" with scenar
   expect_case("no_crumbs")
 }
 
+test "money goes early to save a fee only within its days_early" with scenarios {
+  expect_case("days_early")
+}
+
 test "a bad budget exits with 1, and a bad command line with 2" with scenarios {
   with_tool(() => {
     expect run_command("", input: family.replace("1100", "2000")) == CommandResult {

@@ -41,7 +41,15 @@ pub fn small_budget(seed: u64) -> Budget {
     )
   }
 
+  if rng.below(2) == 0 { limit_early_money(edit requests, 15, edit rng) }
   budget_of(paydays, households, requests)
+}
+
+// Gives about half of the requests a `days_early` that's less than `days`.
+pub fn limit_early_money(edit requests: List<Request>, days: Int, edit rng: random.Rng) {
+  for edit request in requests {
+    if rng.below(2) == 0 { request.days_early = u16(rng.below(days)) }
+  }
 }
 
 pub fn transfer_cost(tariff: Tariff, amount: Int) -> Int {
@@ -91,7 +99,7 @@ fn best_after(budget: Budget, amounts: [Int], chosen: [Int]) -> Int? {
 
   var results = List<Int>()
   for on in 0..budget.paydays.size {
-    if not arrives_in_time(budget, chosen.size, on) { continue }
+    if not may_go_on(budget, chosen.size, on) { continue }
     if best_after(budget, amounts, chosen + [on]) is some(left) { results.push(left) }
   }
 
@@ -102,6 +110,22 @@ pub fn arrives_in_time(budget: Budget, request: Int, on: Int) -> Bool {
   asked = budget.requests[request]
   time.days_between(budget.paydays[on].date, asked.due)
     >= budget.households[asked.household].days_to_arrive
+}
+
+// It arrives within the days that the request allows. If no payday's transfer would, it goes on the
+// last that's in time.
+pub fn may_go_on(budget: Budget, request: Int, on: Int) -> Bool {
+  if arrives_within_its_days(budget, request, on) { return true }
+  paydays = List.filled_by(budget.paydays.size, at => Int(at))
+  not paydays.any(other => arrives_within_its_days(budget, request, other))
+    and paydays.filter(other => arrives_in_time(budget, request, other)).last() == on
+}
+
+fn arrives_within_its_days(budget: Budget, request: Int, on: Int) -> Bool {
+  asked = budget.requests[request]
+  early = time.days_between(budget.paydays[on].date, asked.due)
+    - budget.households[asked.household].days_to_arrive
+  early >= 0 and (asked.days_early is none or early <= (asked.days_early else 0))
 }
 
 fn left_over(budget: Budget, amounts: [Int], chosen: [Int]) -> Int? {

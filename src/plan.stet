@@ -18,16 +18,26 @@ pub type Plan {
   claim accounts_for(@statements, @budget, @promises.filter_map(promise => promise))
   claim no_small_part_is_alone(@budget, @promises)
 
-// The money goes to the right household by the due date. It's never more than was asked, and for a
-// bill it's never less.
+// The money goes to the right household by the due date, and not too long before it. It's never
+// more than was asked, and for a bill it's never less.
 spec fn honors(promise: Promise, request: Request, budget: Budget) -> Bool {
   promise.household == request.household
     and promise.household < budget.households.size
     and promise.payday < budget.paydays.size
     and arrival(budget, promise) <= request.due.day_number()
+    and waits_long_enough(promise, request, budget)
     and promise.amount <= request.amount
     and is_worth_telling(promise, request, budget)
     and if request.kind == :bill { promise.amount == request.amount }
+}
+
+// No money arrives earlier than its request allows, unless no later payday is in time for it.
+spec fn waits_long_enough(promise: Promise, request: Request, budget: Budget) -> Bool {
+  require promise.payday < budget.paydays.size, promise.household < budget.households.size
+
+  allowed = request.days_early else return true
+  request.due.day_number() - arrival(budget, promise) <= allowed
+    or every later in promise.payday + 1..budget.paydays.size { not budget.reaches(later, request) }
 }
 
 // It's all that was asked for, or is worth at least 100 of her currency's smallest unit.
@@ -132,6 +142,7 @@ fn meets_terms(promise: Promise, request: Request, budget: Budget) -> Bool {
     return false
   }
 
+  if budget.is_too_early(promise.payday, request) { return false }
   budget.is_in_time(promise.payday, request) and match request.kind {
     :bill => promise.amount == request.amount
     :flexible => promise.amount <= request.amount and not budget.is_crumb(request, promise.amount)

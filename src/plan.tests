@@ -1,4 +1,4 @@
-import ./samples { bill, budget_of, day, home, need, payday }
+import ./samples { at_most_early, bill, budget_of, day, home, need, payday }
 
 fn empty_plan() -> Plan {
   Plan.empty(
@@ -74,4 +74,17 @@ test "a crumb is refused, even beside a bill" {
   var plan = empty_plan()
   expect not plan.revise([promise(300, 0), promise(99, 0), none])
   expect plan.revise([promise(300, 0), promise(100, 0), none])
+}
+
+test "money that's too early is refused, unless no later payday is in time" {
+  var plan = Plan.empty(
+    budget_of(
+      [payday(1, 100), payday(8, 100), payday(15, 100), payday(22, 100)],
+      [home(days_to_arrive: 2)],
+      [at_most_early(10, bill(30, due: 20)), at_most_early(0, bill(30, due: 20))],
+    )
+  )
+  expect not plan.revise([promise(30, 0), none])
+  expect not plan.revise([none, promise(30, 1)])
+  expect plan.revise([promise(30, 1), promise(30, 2)])
 }

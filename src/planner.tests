@@ -1,7 +1,7 @@
 import ./budget { Household, Payday, Request }
 import ./model
 import ./plan { Answer }
-import ./samples { bill, budget_of, day, home, need, payday }
+import ./samples { at_most_early, bill, budget_of, day, home, need, payday }
 import ./years
 
 fn answers(paydays: [Payday], households: [Household], requests: [Request]) -> List<Answer> {
@@ -205,6 +205,24 @@ test "a small part isn't left alone when a lower rank's transfer could take its 
     == [:in_full(day(15)), :in_part(5_00, day(1)), :in_full(day(1))]
 }
 
+test "a bill is unmet if only a transfer that's too early for it would save the fee" {
+  paydays = [payday(1, 65), payday(8, 0)]
+  expect answers(paydays, [home(5)], [bill(30, due: 1), at_most_early(7, bill(30, due: 8))])
+    == [:in_full(day(1)), :in_full(day(1))]
+  expect answers(paydays, [home(5)], [bill(30, due: 1), at_most_early(6, bill(30, due: 8))])
+    == [:in_full(day(1)), :no_money]
+}
+
+test "a small part can't ride too early, and nor can a bill leave too early to carry it" {
+  (paydays, homes) = ([payday(1, 128_00), payday(8, 0)], [home(25_00)])
+  expect answers(paydays, homes, [bill(100_00, due: 1), at_most_early(7, need(60_00, due: 8))])
+    == [:in_full(day(1)), :in_part(3_00, day(1))]
+  expect answers(paydays, homes, [bill(100_00, due: 1), at_most_early(6, need(60_00, due: 8))])
+    == [:in_full(day(1)), :no_money]
+  expect answers(paydays, homes, [at_most_early(6, bill(100_00, due: 8)), need(60_00, due: 1)])
+    == [:in_full(day(8)), :no_money]
+}
+
 fn amounts_sent(plan: Plan) -> List<Int> {
   plan.promises.map(promise => Int(promise?.amount else 0))
 }
@@ -333,6 +351,7 @@ test "money leaves as late as its transfer can, in the last transfer that's in t
       for at, request in budget.requests {
         promise = plan.promises[at] else continue
         if request.household != transfer.household { continue }
+        if promise.payday == on { expect model.may_go_on(budget, at, on) }
         if promise.payday < on { expect not model.arrives_in_time(budget, at, on) }
         if promise.payday == on and years.last_payday(budget, at) == on { cannot_wait = true }
       }

@@ -27,6 +27,10 @@ pub fn need(amount: Int, due: Int, rank: Int = 1, household: Int = 0) -> Request
   Request { name: "need", household, kind: :flexible, rank, amount, due: day(due) }
 }
 
+pub fn at_most_early(days: u16, request: Request) -> Request {
+  Request { ..request, days_early: days }
+}
+
 pub fn budget_of(paydays: [Payday], households: [Household], requests: [Request]) -> Budget {
   Budget.new(Currency { code: "USD" }, copy paydays, copy households, copy requests)
 }

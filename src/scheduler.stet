@@ -9,6 +9,7 @@ import ./timetable { Timetable }
 pub type Scheduler {
   pub readonly plan: Plan,
   pub readonly is_exhaustive: Bool = true,  // No answer has rested on a search that was cut short.
+  first_chances: List<Size>,                // `Budget.first_chance` for each request
   last_chances: List<Size?>,                // `Budget.last_chance` for each request
   width: Width,
 }
@@ -40,6 +41,7 @@ pub fn Scheduler.new(budget: Budget, width: Width) -> Scheduler {
 
   Scheduler {
     plan: Plan.empty(budget),
+    first_chances: budget.requests.map(request => budget.first_chance(request)),
     last_chances: budget.requests.map(request => budget.last_chance(request)),
     width,
   }
@@ -156,6 +158,7 @@ fn Scheduler.demands(self, amounts: [Amount]) -> List<Demand> {
     request = @plan.budget.requests[at]
     demands.push(Demand {
       household: request.household,
+      first_chance: @first_chances[at],
       last_chance: @last_chance(at),
       amount,
       is_small_part: @plan.budget.is_small_part(request, amount),

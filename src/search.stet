@@ -11,18 +11,27 @@ import ./timetable { Timetable }
 
 pub type Width = Int where it >= 1
 
-// An amount that has to leave by the payday `last_chance`. No transfer may carry only small parts.
-pub data Demand { household: Size, last_chance: Size, amount: PositiveAmount, is_small_part: Bool }
+// An amount that has to leave on a payday from `first_chance` to `last_chance`. No transfer may
+// carry only small parts.
+pub data Demand {
+  household: Size,
+  first_chance: Size,
+  last_chance: Size,
+  amount: PositiveAmount,
+  is_small_part: Bool,
+}
 
 // If `is_exhaustive`, no timetable is cheaper, and none means that there isn't one.
 pub data Finding { timetable: Timetable?, is_exhaustive: Bool }
 
-// One household's deadlines, numbered in order. `due_by[payday]` is how many have come by then.
+// One household's deadlines, numbered in order. `due_by[payday]` is how many have come by then,
+// and `open_by[payday]` is how many can be met by then without sending anything too early.
 // A transfer that starts at `first` must reach `shortest[first]` to carry more than small parts.
 // `costs[first][end]` is the cost of the cheapest such transfer with all of `first..end` in it, or
 // 0 if that's empty.
 data Deadlines {
   due_by: List<Size>,
+  open_by: List<Size>,
   shortest: List<Size>,
   costs: List<List<Int>>,
   flat_fee: Amount,
@@ -39,6 +48,12 @@ fn Deadlines.new(demands: [Demand], tariff: Tariff, payday_count: Size) -> Deadl
     }
   }
 
+  var open_by = List<Size>.filled(payday_count, totals.size - 1)
+  for demand in demands {
+    earlier_deadlines = due_by[demand.last_chance] - 1
+    for edit open in open_by[..demand.first_chance] { open = min(open, earlier_deadlines) }
+  }
+
   // If only small parts are left, no transfer is long enough.
   shortest.grow_to(totals.size, totals.size)
   costs = List.filled_by(totals.size, first => List.filled_by(totals.size, end => {
@@ -47,7 +62,7 @@ fn Deadlines.new(demands: [Demand], tariff: Tariff, payday_count: Size) -> Deadl
     cost(tariff, total - totals[first])
   }))
 
-  Deadlines { due_by, shortest, costs, flat_fee: tariff.flat_fee }
+  Deadlines { due_by, open_by, shortest, costs, flat_fee: tariff.flat_fee }
 }
 
 const more_than_any_income = max_amount + 1
@@ -121,7 +136,7 @@ fn Search.meet_deadline(
     room = @room_for(household, draft, payday) else continue
     step = @steps.size
     @steps.push(Step { household, payday, previous: draft.last_step })
-    for end in deadlines.shortest[first]..deadlines.costs.size {
+    for end in deadlines.shortest[first]..=deadlines.open_by[payday] {
       if not deadlines.may_fit(first, end, payday, room) { continue }
       var next = Draft {
         paid: draft.paid,

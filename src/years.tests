@@ -12,7 +12,8 @@ pub fn year_budget(seed: u64) -> Budget {
   var rng = random.new(seed)
   days_apart = [30, 14, 7][rng.below(3)]
   households = List.filled_by(2 + rng.below(3), _ => any_household(edit rng))
-  requests = List.filled_by(25 + rng.below(16), _ => any_request(edit rng, households))
+  var requests = List.filled_by(25 + rng.below(16), _ => any_request(edit rng, households))
+  if rng.below(2) == 0 { model.limit_early_money(edit requests, 120, edit rng) }
   paydays = List.filled_by(364 / days_apart, at => {
     payday(1 + at * days_apart, days_apart * (40_00 + rng.below(10_00)), keep: days_apart * 35_00)
   })
@@ -88,12 +89,27 @@ fn due_by_last_payday(budget: Budget, amounts: [Int]) -> List<List<Int>> {
   due
 }
 
+// For each household and payday, the first payday on which all that's due then may go.
+fn opening_paydays(budget: Budget, amounts: [Int]) -> List<List<Int>> {
+  var opens = List.filled(budget.households.size, List.filled(budget.paydays.size, 0))
+  for at, request in budget.requests {
+    if amounts[at] == 0 or request.days_early is none { continue }
+    last = last_payday(budget, at) else continue
+    var first = last
+    while first > 0 and model.may_go_on(budget, at, first - 1) { first -= 1 }
+    opens[request.household][last] = max(opens[request.household][last], first)
+  }
+
+  opens
+}
+
 // As `model.most_left_over`. It follows every way of combining each household's transfers for as
 // long as she has the money, without looking ahead.
 pub fn most_left_over(budget: Budget, amounts: [Int]) -> Int? {
   if not are_reachable(budget, amounts) or model.has_crumb(budget, amounts) { return none }
   due = due_by_last_payday(budget, amounts)
   carriers = due_by_last_payday(budget, without_small_parts(budget, amounts))
+  opens = opening_paydays(budget, amounts)
 
   // From the payday up to which each household has been paid, to the most that she can have left.
   var ways = Map.of_pairs([(List.filled(due.size, -1), 0)])
@@ -108,6 +124,7 @@ pub fn most_left_over(budget: Budget, amounts: [Int]) -> Int? {
         }
 
         for up_to in on..budget.paydays.size {
+          if opens[household][up_to] > on { break }
           if due[household][up_to] == 0 or carriers[household][on..=up_to].sum() == 0 { continue }
           var paid = copy paid_up_to
           paid[household] = up_to

@@ -2,6 +2,7 @@
 // import. Amounts are whole numbers of a currency's smallest unit.
 pub module
 
+import time { Date }
 import ./src/budget
 import ./src/budget_file
 import ./src/ledger
@@ -9,6 +10,7 @@ import ./src/money
 import ./src/offers
 import ./src/plan
 import ./src/planner
+import ./src/repeats
 import ./src/report
 import ./src/search
 
@@ -18,6 +20,9 @@ pub type BudgetError = budget.BudgetError
 pub type Payday = budget.Payday
 pub type Household = budget.Household
 pub type Request = budget.Request
+pub type Period = repeats.Period
+pub type Repeat = budget.Repeat
+pub type RepeatError = repeats.RepeatError
 pub type Kind = budget.Kind
 pub type Rank = budget.Rank
 pub type Amount = money.Amount
@@ -44,6 +49,12 @@ pub type Offer = offers.Offer
 
 // Reads a budget from JSON. README.md describes the fields.
 pub fn read_budget(source: [u8]) -> Budget fails Invalid { budget_file.read(source) }
+
+// The repeats of a request that comes round each period, in date order, to list in a budget.
+pub fn repeats_of(request: Request, period: Period, until: Date) -> List<Request>
+    fails RepeatError {
+  repeats.repeats_of(request, period, until)
+}
 
 // `width` is how many ways of combining transfers are kept in view at once.
 pub fn make_plan(entered: Budget, width: Width = planner.default_width) -> Proposal {

@@ -24,7 +24,12 @@ pub data Request {
   amount: PositiveAmount,
   due: Date,
   days_early: u16? = none,
+  repeat: Repeat? = none,
 }
+
+// Marks a request as one of a series, in which the first is number 1. The last one has a `next_due`
+// too, unless that would be past the end of the calendar.
+pub data Repeat { number: Size, next_due: Date? }
 
 // Paydays, households and requests are known elsewhere by their positions in these lists.
 pub type Budget {

@@ -43,3 +43,30 @@ test "a caller can build a budget, and get its answers, transfers, totals and of
   expect plan.totals().left_over == 60_00
   expect sendhome.late_offers(plan).map(offer => offer.arrives) == [january(8)]
 }
+
+test "a caller can enter repeats and limits, and tell which repeat each answer is for" {
+  dollars = Currency.iso("USD")
+  tariff = Tariff { rate: Rate { sent: 1, received: 1 }, flat_fee: 5_00 }
+  rent = Request {
+    name: "Rent",
+    household: 0,
+    kind: :bill,
+    rank: 1,
+    amount: 50_00,
+    due: january(2),
+    days_early: 8,
+  }
+
+  budget = Budget.new(
+    dollars,
+    [1, 8, 15].map(day => Payday { date: january(u8(day)), pay: 110_00, keep: 0 }),
+    [Household { name: "Nanay", currency: dollars, tariff }],
+    sendhome.repeats_of(rent, :week, until: january(16)),
+  )
+
+  plan = sendhome.make_plan(budget).plan
+  expect budget.requests.map(request => request.repeat?.number) == [1, 2, 3]
+  expect budget.requests[1].due == january(9) and plan.answer(1) == :in_full(january(1))
+  expect budget.requests[2].due == january(16) and plan.answer(2) == :in_full(january(15))
+  expect sendhome.repeats_of(rent, :week, until: january(1)) fails :until_before_due
+}

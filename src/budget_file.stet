@@ -4,6 +4,7 @@ import time { Date }
 import unicode
 import ./budget { Budget, BudgetError, Household, Kind, Payday, Rank, Request }
 import ./money { Amount, Currency, Rate, Tariff }
+import ./repeats { Period, max_repeats, repeats_of }
 
 type Money = Decimal(3) where it >= 0
 type AskedMoney = Money where it > 0
@@ -45,10 +46,16 @@ data RequestEntry {
   amount: AskedMoney,
   due: Date,
   days_early: u16? = none,
+  period: Period? = none,
+  until: Date? = none,
 }
 
 BudgetFile is Json
-RequestEntry is Json { null_is_none = false }
+
+RequestEntry is Json {
+  period as "every"
+  null_is_none = false
+}
 
 // `message` says what to mend, in her words.
 pub data Invalid { message: Text }
@@ -62,7 +69,8 @@ pub fn read(source: [u8]) -> Budget fails Invalid {
 
   households = file.households.map(entry => read_household(entry, wages, file.rates))
   positions = positions_by_name(households)
-  requests = file.requests.map(entry => read_request(entry, households, positions))
+  requests =
+    file.requests.flat_map(entry => with_repeats(read_request(entry, households, positions), entry))
   paydays = read_paydays(file.paydays, wages)
   Budget.new(wages, paydays, households, requests) catch e {
     fail Invalid { message: explain(e, wages, households) }
@@ -139,6 +147,23 @@ fn read_request(
     amount,
     due: entry.due,
     days_early: entry.days_early,
+  }
+}
+
+// The request's repeats, or just itself if it doesn't come round again.
+fn with_repeats(take request: Request, entry: RequestEntry) -> List<Request> {
+  if entry.period is none and entry.until is none { return [request] }
+
+  place = "the request \"{entry.name}\""
+  period = entry.period else fail Invalid { message: "{place} has \"until\" without \"every\"" }
+  until = entry.until else fail Invalid { message: "{place} has \"every\" without \"until\"" }
+  repeats_of(request, period, until) catch e {
+    fault = match e {
+      :until_before_due => "is before it's due"
+      :too_many_repeats => "makes more than {max_repeats} repeats"
+    }
+
+    fail Invalid { message: "{place} has an \"until\" that {fault}" }
   }
 }
 

@@ -92,6 +92,27 @@ test "days_early is a whole number from 0 to 65535" {
   expect refusal_of("\"days_early\": {bad}").contains("requests[0].days_early")
 }
 
+test "repeats stand in date order where their request is listed" {
+  source = with_fields(`"every": "fortnight", "until": "2027-02-17"`).replace(
+    `"2027-01-20"}`,
+    `"2027-01-20"}, {"name": "Bus", "household": "Lan", "kind": "bill", "rank": 1, "amount": 1, "due": "2027-01-02"}`,
+  )
+  expect read(source).requests.map(request => "{request.name} {request.due}")
+    == ["Roof 2027-01-20", "Roof 2027-02-03", "Roof 2027-02-17", "Bus 2027-01-02"]
+}
+
+test "a mistake in repeating names its field" {
+  expect refusal_of(`"every": "week"`) == `the request "Roof" has "every" without "until"`
+  expect refusal_of(`"until": "2027-03-01"`) == `the request "Roof" has "until" without "every"`
+  expect refusal_of(`"every": "month", "until": "2037-01-19"`) == "accepted"
+  expect refusal_of(`"every": "month", "until": "2037-01-20"`)
+    == `the request "Roof" has an "until" that makes more than 120 repeats`
+  expect refusal_of(`"every": "month", "until": "2027-02-30"`).contains("requests[0].until")
+
+  period = each(`"year"`, `"Month"`, "7", "null")
+  expect refusal_of("\"every\": {period}, \"until\": \"2027-03-01\"").contains("requests[0].every")
+}
+
 // A currency's code, and how many of its smallest unit make 1.
 const currencies: List<(Text, Int)> = [("JPY", 1), ("VND", 1), ("USD", 100), ("KWD", 1000)]
 

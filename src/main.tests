@@ -74,6 +74,27 @@ test "money goes early to save a fee only within its days_early" with scenarios 
   expect_case("days_early")
 }
 
+test "each month's rent goes in its own month, and is named with its date" with scenarios {
+  expect_case("monthly_rent")
+}
+
+test "a repeat with no payday in its days goes on the last that's in time" with scenarios {
+  expect_case("weekly_groceries")
+}
+
+test "the limit holds though its fee leaves a bill unmet, or shares smaller" with scenarios {
+  expect_case(each("repeat_is_unmet", "repeats_share"))
+}
+
+test "an until before the due date is a mistake in the budget" with scenarios {
+  with_tool(() => {
+    expect run_command("", input: case_file("until_before_due.json")) == CommandResult {
+      exit_code: 1,
+      stderr: "sendhome: the request \"Rent\" has an \"until\" that is before it's due\n",
+    }
+  })
+}
+
 test "a bad budget exits with 1, and a bad command line with 2" with scenarios {
   with_tool(() => {
     expect run_command("", input: family.replace("1100", "2000")) == CommandResult {

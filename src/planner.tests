@@ -301,7 +301,7 @@ test "over a year, a bill is unmet only if it can't be paid, and no other transf
 }
 
 test "a narrow search finds the same, or else says that it was cut short" (seed: u64) {
-  for budget in [years.year_budget(seed), model.small_budget(seed)] {
+  for budget in [years.year_budget(seed), years.repeating_budget(seed), model.small_budget(seed)] {
     for width in [1, 2, 10, default_width] {
       proposal = make_plan(budget, width)
       if proposal.is_exhaustive { expect_the_best(proposal.plan) }

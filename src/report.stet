@@ -2,6 +2,7 @@
 // all the money goes.
 import printf
 import unicode
+import ./budget { Request }
 import ./ledger { Transfer }
 import ./money { Currency, Price }
 import ./offers { Offer }
@@ -28,7 +29,7 @@ fn instruction(plan: Plan, payday: Size, transfer: Transfer) -> Text {
   var purposes = List<Text>()
   for at, request in plan.budget.requests {
     if request.household == transfer.household and plan.promises[at]?.payday == payday {
-      purposes.push(printable(request.name))
+      purposes.push(purpose(request))
     }
   }
 
@@ -69,7 +70,7 @@ fn answer_text(plan: Plan, request: Size, currency: Currency) -> Text {
 fn offer_text(plan: Plan, offer: Offer, currency: Currency) -> Text {
   price = price_text(offer.price, plan.budget.currency)
   action = if offer.joins is some(other) {
-    "add {price} to the transfer for {printable(plan.budget.requests[other].name)}"
+    "add {price} to the transfer for {purpose(plan.budget.requests[other])}"
   } else {
     "send {price}"
   }
@@ -88,6 +89,12 @@ fn totals_section(plan: Plan) -> Text {
     ["Income", wages.digits(totals.income)],
   ]
   "WHERE IT ALL GOES ({wages.code})\n" + unicode.format_table(rows, [:left, :right])
+}
+
+// Repeats share a name, so a transfer tells them apart by their due dates.
+fn purpose(request: Request) -> Text {
+  name = printable(request.name)
+  if request.repeat is none { name } else { "{name} ({request.due})" }
 }
 
 fn price_text(price: Price, wages: Currency) -> Text {

@@ -45,7 +45,10 @@ fn price(sent: Str, fee: Str, wages: Currency) -> Price {
 }
 
 fn request_named(name: Str, budget: Budget) -> Size {
-  budget.requests.find_where(request => request.name == name) else panic("what is {name}?")
+  budget.requests.find_where(
+    request => name
+      == if request.repeat is none { request.name } else { "{request.name} ({request.due})" }
+  ) else panic("what is {name}?")
 }
 
 // What she's told to do, and on which payday she's told to send each request's money.
@@ -166,7 +169,8 @@ fn expect_to_read_back(plan: Plan) {
   expect page.lines.is_empty()
 }
 
-// Gives everything a name of its own, and each household other decimals than the one before it.
+// Gives everything a name of its own, and each household other decimals than the one before it. A
+// repeat keeps the name of its series.
 fn with_names(budget: Budget, decimals: Int) -> Budget {
   households = List.filled_by(budget.households.size, at => Household {
     ..budget.households[at],
@@ -176,7 +180,7 @@ fn with_names(budget: Budget, decimals: Int) -> Budget {
 
   requests = List.filled_by(budget.requests.size, at => Request {
     ..budget.requests[at],
-    name: "Request {at}",
+    name: "Request {at - (budget.requests[at].repeat?.number else 1) + 1}",
   })
 
   Budget.new(Currency { code: "WAG", decimals }, budget.paydays, households, requests)
@@ -191,6 +195,10 @@ test "the printed plan reads back as the plan, whatever decimals the currencies 
 
 test "so does the plan for a whole year" (seed: u64, decimals: Decimals) {
   expect_to_read_back(planner.make_plan(with_names(years.year_budget(seed), decimals)).plan)
+}
+
+test "and so does one with repeats" (seed: u64, decimals: Decimals) {
+  expect_to_read_back(planner.make_plan(with_names(years.repeating_budget(seed), decimals)).plan)
 }
 
 test "any amount reads back as it was written" (amount: Amount, decimals: Decimals) {

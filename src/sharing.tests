@@ -83,6 +83,10 @@ test "so it does over a whole year" (seed: u64) {
   expect_all_that_is_left(planned(crowded(years.year_budget(seed))), years.most_left_over)
 }
 
+test "and so does each repeat" (seed: u64) {
+  expect_all_that_is_left(planned(years.repeating_budget(seed)), years.most_left_over)
+}
+
 test "the needs of a rank get their least amounts in order, and then their smallest parts" (
   seed: u64,
 ) {

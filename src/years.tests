@@ -4,7 +4,8 @@ import random
 import ./budget { Budget, Household, Payday, Request }
 import ./model
 import ./money { Rate }
-import ./samples { bill, budget_of, home, need, payday }
+import ./repeats { Period, repeats_of }
+import ./samples { bill, budget_of, day, home, need, payday }
 
 // Monthly, fortnightly or weekly wages, which fall short of 25 to 40 requests. Half of the years
 // are tight, so that a fee or a cent decides whether a bill fits.
@@ -25,6 +26,29 @@ pub fn year_budget(seed: u64) -> Budget {
     requests.map(request => if rng.below(8) == 0 { 0 } else { Int(request.amount) }),
     edit rng,
   )
+}
+
+// A few months in which most requests come round again, and her wages often fall short of them.
+pub fn repeating_budget(seed: u64) -> Budget {
+  var rng = random.new(seed), requests = List<Request>()
+  days_apart = [30, 14, 7][rng.below(3)]
+  households = List.filled_by(1 + rng.below(3), _ => any_household(edit rng))
+  for _ in 0..2 + rng.below(4) {
+    var request = Request { ..any_request(edit rng, households), due: day(1 + rng.below(60)) }
+    if rng.below(2) == 0 { request.kind = :flexible }
+    if rng.below(4) == 0 { request.days_early = u16(rng.below(40)) }
+    if rng.below(4) == 0 {
+      requests.push(request)
+    } else {
+      requests += repeats_of(request, Period.all[rng.below(3)], until: day(60 + rng.below(30)))
+    }
+  }
+
+  paydays = List.filled_by(120 / days_apart, at => {
+    payday(1 + at * days_apart, days_apart * (35_00 + rng.below(40_00)), keep: days_apart * 35_00)
+  })
+
+  budget_of(paydays, households, requests)
 }
 
 // Four households with ten deadlines each have 11^4 drafts, and no such year has more.

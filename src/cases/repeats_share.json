@@ -1,0 +1,14 @@
+{
+  "currency": "USD",
+  "rates": {"PHP": 50},
+  "paydays": [
+    {"date": "2027-01-15", "pay": 1010, "keep": 900},
+    {"date": "2027-01-29", "pay": 900, "keep": 900}
+  ],
+  "households": [
+    {"name": "Nanay", "currency": "PHP", "flat_fee": 5, "days_to_arrive": 2}
+  ],
+  "requests": [
+    {"name": "Groceries", "household": "Nanay", "kind": "flexible", "rank": 1, "amount": 5000, "due": "2027-01-20", "every": "fortnight", "until": "2027-02-03"}
+  ]
+}

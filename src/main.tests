@@ -86,6 +86,10 @@ test "the limit holds though its fee leaves a bill unmet, or shares smaller" wit
   expect_case(each("repeat_is_unmet", "repeats_share"))
 }
 
+test "a repeat of a need is offered only a date before the next is due" with scenarios {
+  expect_case("repeat_lapses")
+}
+
 test "an until before the due date is a mistake in the budget" with scenarios {
   with_tool(() => {
     expect run_command("", input: case_file("until_before_due.json")) == CommandResult {

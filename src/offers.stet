@@ -1,6 +1,6 @@
 // Later dates for what the plan can't send in time, so that "no" can come with "but I could by…".
 import time { Date }
-import ./budget { Budget }
+import ./budget { Budget, Request }
 import ./money { Amount, PositiveAmount, Price, Tariff, max_amount }
 import ./plan { Plan }
 
@@ -17,7 +17,7 @@ pub data Offer {
 
 // Gives each short request the first date after its deadline that the leftovers can meet, in order
 // of priority. A request that they can't cover has no offer. A remainder that's worth less than the
-// flat fee has to wait for a transfer to join.
+// flat fee has to wait for a transfer to join. A repeat of a need lapses when the next is due.
 pub fn late_offers(plan: Plan) -> List<Offer> {
   // She could make good every offer at once, and still keep to the plan.
   claim every payday in 0..plan.statements.size {
@@ -29,6 +29,7 @@ pub fn late_offers(plan: Plan) -> List<Offer> {
   }
 
   claim every offer in result { wastes_no_fee(offer, plan) }
+  claim every offer in result { is_still_wanted(plan, offer.request, offer.arrives) }
 
   // They're in order of priority, so no request has two.
   claim every later in 0..result.size {
@@ -87,6 +88,7 @@ fn first_offer(plan: Plan, ahead: [Offer], request: Size, spare: [Amount]) -> Of
       and is_truthful(offer, plan, ahead)
       and makes_up_the_rest(offer, plan)
       and wastes_no_fee(offer, plan)
+      and is_still_wanted(plan, request, offer.arrives)
   }
 
   claim every payday in 0..spare.size {
@@ -117,6 +119,7 @@ fn offer_on(plan: Plan, ahead: [Offer], request: Size, payday: Size) -> Offer? {
       and is_truthful(offer, plan, ahead)
       and makes_up_the_rest(offer, plan)
       and wastes_no_fee(offer, plan)
+      and is_still_wanted(plan, request, offer.arrives)
   } else {
     not is_late_chance(plan, ahead, request, payday) or cost > max_amount
   }
@@ -126,6 +129,7 @@ fn offer_on(plan: Plan, ahead: [Offer], request: Size, payday: Size) -> Offer? {
   amount = try PositiveAmount.of(asked.amount - (plan.promises[request]?.amount else 0))
   household = plan.budget.households[asked.household]
   arrives = try plan.budget.paydays[payday].date.plus_days(household.days_to_arrive)
+  if has_lapsed(asked, arrives) { return none }
 
   joins = request_sent_to(plan, ahead, asked.household, payday)
   if joins is none and plan.budget.is_part_under(asked, amount, household.tariff.flat_fee) {
@@ -135,6 +139,10 @@ fn offer_on(plan: Plan, ahead: [Offer], request: Size, payday: Size) -> Offer? {
   tariff = if joins is none { household.tariff } else { Tariff { ..household.tariff, flat_fee: 0 } }
   prove (joins is not none) == can_join(plan, ahead, request, payday)
   Offer { request, amount, payday, arrives, price: try tariff.price(amount), joins }
+}
+
+fn has_lapsed(request: Request, on: Date) -> Bool {
+  request.kind == :flexible and request.repeat?.next_due is some(next_due) and on >= next_due
 }
 
 // A request whose money goes to this household on this payday, by the plan or else by an offer.
@@ -210,6 +218,15 @@ spec fn wastes_no_fee(offer: Offer, plan: Plan) -> Bool {
     or offer.amount * tariff.rate.sent >= tariff.flat_fee * tariff.rate.received
 }
 
+// A bill is still owed on any date, and so is a request that doesn't repeat. A repeat of a need is
+// wanted only before the next is due.
+spec fn is_still_wanted(plan: Plan, request: Int, on: Date) -> Bool {
+  asked = plan.budget.requests.get(request) else return false
+  repeat = asked.repeat else return true
+  next_due = repeat.next_due else return true
+  asked.kind == :bill or on < next_due
+}
+
 spec fn lacks(plan: Plan, request: Int) -> Int {
   if not (0 <= request < plan.promises.size) { return 0 }
   plan.budget.requests[request].amount - (plan.promises[request]?.amount else 0)
@@ -222,14 +239,17 @@ spec fn makes_up_the_rest(offer: Offer, plan: Plan) -> Bool {
 }
 
 // The request is short, and this payday's transfer would arrive late, on a date that the calendar
-// has. If it needs a transfer of its own, it has had nothing or lacks the flat fee's worth.
+// has and when it's still wanted. If it needs a transfer of its own, it has had nothing or lacks
+// the flat fee's worth.
 spec fn is_late_chance(plan: Plan, offers: [Offer], request: Int, payday: Int) -> Bool {
   asked = plan.budget.requests.get(request) else return false
   wages = plan.budget.paydays.get(payday) else return false
   tariff = plan.budget.households[asked.household].tariff
   lacks(plan, request) > 0
     and not plan.budget.reaches(payday, asked)
-    and wages.date.plus_days(plan.budget.households[asked.household].days_to_arrive) is not none
+    and wages.date.plus_days(plan.budget.households[asked.household].days_to_arrive)
+      is some(arrives)
+    and is_still_wanted(plan, request, arrives)
     and (can_join(plan, offers, request, payday)
       or plan.promises[request] is none
       or lacks(plan, request) * tariff.rate.sent >= tariff.flat_fee * tariff.rate.received)

@@ -1,6 +1,7 @@
 import ./budget { Payday, Request }
 import ./model
 import ./planner
+import ./repeats { repeats_of }
 import ./samples { bill, budget_of, day, home, need, payday }
 import ./years
 
@@ -83,6 +84,21 @@ test "a remainder that's worth the flat fee has its own transfer, even if it's u
     == [(50, none)]
 }
 
+test "a repeat of a need lapses when the next would have been due, but a bill doesn't" {
+  needs = repeats_of(need(50_00, due: 3), :week, until: day(3))
+  expect offered([payday(1, 0), payday(7, 55_00)], needs) == [(0, 50_00, day(9))]
+  expect offered([payday(1, 0), payday(8, 55_00)], needs) == []
+
+  bills = repeats_of(bill(50_00, due: 3), :week, until: day(3))
+  expect offered([payday(1, 0), payday(8, 55_00)], bills) == [(0, 50_00, day(10))]
+}
+
+test "what a lapsed repeat would have had is free for another offer" {
+  requests = repeats_of(need(50_00, due: 3), :week, until: day(3)) + [need(50_00, due: 3, rank: 2)]
+  expect offered([payday(1, 0), payday(7, 55_00)], requests) == [(0, 50_00, day(9))]
+  expect offered([payday(1, 0), payday(8, 55_00)], requests) == [(1, 50_00, day(10))]
+}
+
 test "no date is offered past the end of the calendar" {
   last = Payday { date: Date { year: 9999, month: 12, day: 31 }, pay: 50_00, keep: 0 }
   expect offered([last], [bill(10_00, due: 3)]) == []
@@ -93,7 +109,7 @@ test "no date is offered past the end of the calendar" {
 const most_lost_to_rounding = 3
 
 test "all that goes to a household on a payday is quoted at the cost of one transfer" (seed: u64) {
-  for budget in [model.small_budget(seed), years.year_budget(seed)] {
+  for budget in [model.small_budget(seed), years.year_budget(seed), years.repeating_budget(seed)] {
     plan = planner.make_plan(budget).plan
     late = late_offers(plan)
     for on, statement in plan.statements {

@@ -27,8 +27,8 @@ pub data Finding { timetable: Timetable?, is_exhaustive: Bool }
 // One household's deadlines, numbered in order. `due_by[payday]` is how many have come by then,
 // and `open_by[payday]` is how many can be met by then without sending anything too early.
 // A transfer that starts at `first` must reach `shortest[first]` to carry more than small parts.
-// `costs[first][end]` is the cost of the cheapest such transfer with all of `first..end` in it, or
-// 0 if that's empty.
+// `costs[first][end]` is the least that such transfers cost with all of `first..end` in them, or 0
+// if that's empty. It's the cost of just one, unless that would be too early for some of them.
 data Deadlines {
   due_by: List<Size>,
   open_by: List<Size>,
@@ -62,7 +62,28 @@ fn Deadlines.new(demands: [Demand], tariff: Tariff, payday_count: Size) -> Deadl
     cost(tariff, total - totals[first])
   }))
 
-  Deadlines { due_by, open_by, shortest, costs, flat_fee: tariff.flat_fee }
+  var deadlines = Deadlines { due_by, open_by, shortest, costs, flat_fee: tariff.flat_fee }
+  deadlines.split_early_transfers()
+  deadlines
+}
+
+// Where one transfer would be too early, counts the cost of several. Knowing of those fees ahead,
+// the search drops most of the drafts that she can't afford as soon as they're made.
+fn Deadlines.split_early_transfers(edit self) {
+  for payday in reverse 0..@due_by.size {
+    first = if payday == 0 { 0 } else { @due_by[payday - 1] }
+    if first == @due_by[payday] { continue }
+
+    longest = @open_by[payday]
+    for end in longest + 1..@costs.size {
+      var least = more_than_any_income
+      for split in @shortest[first]..=longest {
+        least = min(least, @costs[first][split] + @costs[split][end])
+      }
+
+      @costs[first][end] = least
+    }
+  }
 }
 
 const more_than_any_income = max_amount + 1
@@ -160,7 +181,7 @@ fn keep_if_cheapest(edit best: Map<List<Size>, Draft>, take draft: Draft) {
 }
 
 // The most that could be spent on this household by each payday from now on, if each of the others
-// needed only one more transfer. It's none if even that is too much for her.
+// cost the least that it could. It's none if even that is too much for her.
 fn Search.room_for(self, household: Size, draft: Draft, now: Size) -> List<Int>? {
   var room = @limits[now..].map(limit => limit - draft.spent)
   for other, deadlines in @deadlines {
@@ -175,7 +196,7 @@ fn Search.room_for(self, household: Size, draft: Draft, now: Size) -> List<Int>?
   room
 }
 
-// Whether a transfer now for `first..end` leaves room for one more, at each later deadline.
+// Whether a transfer now for `first..end` leaves room for the rest, at each later deadline.
 fn Deadlines.may_fit(self, first: Size, end: Size, now: Size, room: [Int]) -> Bool {
   for later, due in @due_by[now..] {
     if @costs[first][end] + @costs[end][due] > room[later] { return false }

@@ -138,6 +138,9 @@ pub fn Plan.revise(edit self, promises: [Promise?]) -> Bool {
 }
 
 fn meets_terms(promise: Promise, request: Request, budget: Budget) -> Bool {
+  require request.household < budget.households.size
+  claim result == honors(promise, request, budget)
+
   if promise.household != request.household or promise.payday >= budget.paydays.size {
     return false
   }

@@ -27,11 +27,14 @@ Rosa
    even if their transfers have to be rearranged. Otherwise it's unmet and gets nothing.
 3. **Flexible needs** share the rest, by rank. Those of one rank get the same fraction of what they
    asked for, as far as their due dates and the fees allow. A part that's worth less than the flat fee
-   never travels alone, but can ride with a bill or a larger part to the same household.
-4. Transfers to one household are combined to cost the least.
+   never travels alone, but can ride with a bill or a larger part to the same household. No part is
+   worth less than 100 of her currency's smallest unit, such as 1.00 USD.
+4. Transfers to one household are combined to cost the least, without sending anything earlier than
+   its request allows.
 5. Whatever falls short gets a later date, if the leftovers can cover it. That's only an offer: the
    money stays in her leftovers. If that payday has a transfer to the household, the offer joins it.
-   The rest of a need is offered only that way if it's worth less than the flat fee.
+   The rest of a need is offered only that way if it's worth less than the flat fee. A repeat of a
+   flexible need is offered only a date before the next one is due.
 
 Dates and amounts are only as good as the rates and delivery times that she assumes.
 [NOTES.md](NOTES.md) has the finer rules.
@@ -47,9 +50,24 @@ The command reads JSON from a file or standard input, as in [examples/family.jso
 | `rates` | For each other currency, how much of it 1 of hers buys |
 | `paydays` | Each has a `date`, the `pay`, and what she'll `keep` to live on. If `keep` is more than `pay`, earlier paydays cover it. Enter savings as a payday |
 | `households` | Each has a `name` and a `currency`. It may have a `flat_fee` (in her currency) and a `percent_fee`, both paid on top of each transfer, and `days_to_arrive`. Those are 0 if left out |
-| `requests` | Each has a `name`, a `household`, a `kind` (`bill` or `flexible`), a `rank` (1 is highest), an `amount` in the household's currency, and a `due` date |
+| `requests` | Each has a `name`, a `household`, a `kind` (`bill` or `flexible`), a `rank` (1 is highest), an `amount` in the household's currency, and a `due` date. It may have `every` with `until`, and `days_early` |
 
-It exits with 0 for a plan, even one with unmet requests, 1 for a mistake in the budget, 2 for a bad
+A request that comes round again is entered once. This is a monthly need:
+
+```json
+{"name": "Groceries", "household": "Nanay", "kind": "flexible", "rank": 2, "amount": 5000,
+ "due": "2027-01-31", "every": "month", "until": "2027-12-31"}
+```
+
+`every` is `week`, `fortnight` or `month`. The request stands for one *repeat* on `due` and one each
+period after, up to and including `until`, and at most 120. Each is planned as a request of its own,
+and a transfer names it with its date, as in `Groceries (2027-02-28)`.
+
+`days_early`, from 0 to 65535, is the most days before it's due that a request's money may arrive. If
+it's left out, a repeat has 7, 14 or 30 by its period, and any other request has no limit. If no
+payday's transfer would arrive within those days, it goes on the last payday that's in time.
+
+The command exits with 0 for a plan, even one with unmet requests, 1 for a mistake in the budget, 2 for a bad
 command line or an unreadable file, and 3 if the output was lost.
 
 The ways to combine transfers multiply quickly, so the search keeps the best 500 in view, or as many as
@@ -57,7 +75,9 @@ The ways to combine transfers multiply quickly, so the search keeps the best 500
 requests, which takes well under a second. When it isn't, the plan says so: its promises still hold,
 but a wider search might save fees and meet more. Hundreds of requests take from 10 seconds to a
 couple of minutes, and longest if many are flexible and she has savings. A tenth of the width takes
-about a tenth of the time.
+about a tenth of the time. Limits on early money leave fewer ways, so a year of 52 paydays with ten
+monthly requests among four households takes under a second. It can take up to three if they all have
+a `days_early` of several months.
 
 ## The library
 
@@ -76,6 +96,10 @@ fn main() {
 }
 ```
 
+To enter a repeating request without a file, list `repeats_of(request, :month, until)` among the
+requests for `Budget.new`. Either way `budget.requests` has an entry for each repeat, with its own `due`
+and its `repeat.number`, and answers and offers go by position in that list.
+
 `plan.statements` has each payday's transfers, `plan.totals()` adds them up, `late_offers(plan)` gives
 the later dates, and `report_text(plan)` is the plan as the command prints it. That text has no warning
 of a search that was cut short, so look at `is_exhaustive` in what `make_plan` returns.
@@ -88,7 +112,12 @@ Proved of every plan that the library returns, at any width:
 - On each payday, what she held and what she's paid equal what she keeps, sends, pays in fees and still
   holds, which is never negative. So her own money is never touched, and the totals equal her income.
 - A bill gets its whole amount by its due date, or nothing. A flexible need never gets more than it asked
-  for, and never gets it late.
+  for, and never gets it late. It gets nothing, all of it, or a part that's worth at least 100 of her
+  smallest unit.
+- No money arrives earlier than its request allows, unless no later payday is in time for it.
+- `repeats_of` gives the whole series, with the right dates, and fails just if there would be none or
+  more than 120. Each repeat has the request's terms, and its period's `days_early` if it gave none. The
+  planner takes it as any other request, so all that's in this list holds for each repeat.
 - When a bill is decided, only the bills ahead of it have been given money, and no later step changes
   what it gets.
 - A bill is funded if she could pay it and the funded bills ahead of it by sending each on its last
@@ -102,8 +131,9 @@ Proved of every plan that the library returns, at any width:
   is the answer just when that's so.
 - A later offer is for just what the request lacks. Its date is the day its transfer would arrive, and
   is the earliest after the due date that the leftovers allow, after the offers ahead of it. For a
-  remainder that's worth less than the flat fee, only paydays with a transfer to join count. A short
-  request has one offer if there's such a date. She could pay for all the offers together.
+  remainder that's worth less than the flat fee, only paydays with a transfer to join count. For a
+  repeat of a flexible need, only dates before the next is due count. A short request has one offer if
+  there's such a date. She could pay for all the offers together.
 - An offer has no flat fee just when the plan, or an offer ahead of it, already sends to its household
   on that payday. It then names a request whose money goes to that household on that payday.
 - Each step that raises flexible needs together gives them the same fraction, rounded down, unless one
@@ -117,17 +147,19 @@ Only tested:
 - **That the plan sends all it can, for the least in fees.** Unless the search says it was cut short, a
   bill is unmet only if it can't be paid with those ahead of it, and no other transfers cost less. One
   model tries every payday for every request, on budgets of up to 4 paydays and 7 requests. A second
-  tries every way of combining transfers, on years of up to 52 paydays, 4 households and 40 requests.
+  tries every way of combining transfers, on years of up to 52 paydays, 4 households and 40 requests,
+  and on a few months of repeats. Half of the other budgets have limits on early money too.
   Both keep to NOTES.md's rule that a request takes the last transfer in time for it. That rule can cost
   a few cents of rounding, so a bill that would fit to the cent can be shown as unmet, with no warning.
 - **That a narrow search refuses no bill which her leftovers cover** when it's decided, with three
   cents to spare for rounding. Another test removes the lower ranks, and expects no higher bill's fate
   to change.
-- **Equal shares, and small parts.** By the same models, needs get the flat fee's worth first, in order.
-  Each gets all that's left for it that a transfer could carry without the lower ranks. One that gets
-  anything has at least any fraction that all those of its rank could have. Apart from a few cents, it
-  never goes short because another of its rank has a larger fraction. With the search cut short, shares
-  may be less even and a part may miss its ride, but lower needs still don't change them.
+- **Equal shares, and small parts.** By the same models, needs get the flat fee's worth first, in order,
+  and then the rest get the smallest part that's allowed, in order. Each gets all that's left for it
+  that a transfer could carry without the lower ranks. One that gets anything has at least any fraction
+  that all those of its rank could have. Apart from a few cents, it never goes short because another of
+  its rank has a larger fraction. With the search cut short, shares may be less even and a part may miss
+  its ride, but lower needs still don't change them.
 - **The printed plan.** The command is proved to print the report of the plan for the budget that it
   read, but the report's figures aren't proved. Tests read generated plans back from their text, with
   currencies of 0 to 3 decimals, and expect every figure, name and date of the plan and its offers.

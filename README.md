@@ -148,7 +148,7 @@ Only tested:
   bill is unmet only if it can't be paid with those ahead of it, and no other transfers cost less. One
   model tries every payday for every request, on budgets of up to 4 paydays and 7 requests. A second
   tries every way of combining transfers, on years of up to 52 paydays, 4 households and 40 requests,
-  and on a few months of repeats. Half of the other budgets have limits on early money too.
+  and on a few months of repeats. Many of these budgets have limits on early money.
   Both keep to NOTES.md's rule that a request takes the last transfer in time for it. That rule can cost
   a few cents of rounding, so a bill that would fit to the cent can be shown as unmet, with no warning.
 - **That a narrow search refuses no bill which her leftovers cover** when it's decided, with three

@@ -142,7 +142,7 @@ test "an offer that joins a transfer says which, and the name can't forge a line
 }
 
 test "a damaged budget is planned or refused, and never panics" (position: u16, new_byte: u8?) {
-  var source = copy family.bytes
+  var source = each(Text(family), case_file("repeat_lapses.json")).into_bytes()
   at = Int(position) % source.size
   if new_byte is some(byte) { source[at] = byte } else { source.truncate(at) }
   _ = report_for(source) catch budget_file.Invalid(_) { return }

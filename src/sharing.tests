@@ -160,7 +160,7 @@ test "no need goes short because another of its rank has a larger fraction" (see
 }
 
 test "needs go on rising when another that's due on the same payday can't" {
-  expect_no_favorites(planned(crowded(years.year_budget(17770517507418969680))), rank: 2)
+  expect_no_favorites(planned(crowded(years.year_without_limits(17770517507418969680))), rank: 2)
 }
 
 // A narrow search can stop a need too soon, so its second try has to come before the lower ranks.

@@ -9,12 +9,11 @@ import ./samples { bill, budget_of, day, home, need, payday }
 
 // Monthly, fortnightly or weekly wages, which fall short of 25 to 40 requests. Half of the years
 // are tight, so that a fee or a cent decides whether a bill fits.
-pub fn year_budget(seed: u64) -> Budget {
+pub fn year_without_limits(seed: u64) -> Budget {
   var rng = random.new(seed)
   days_apart = [30, 14, 7][rng.below(3)]
   households = List.filled_by(2 + rng.below(3), _ => any_household(edit rng))
-  var requests = List.filled_by(25 + rng.below(16), _ => any_request(edit rng, households))
-  if rng.below(2) == 0 { model.limit_early_money(edit requests, 120, edit rng) }
+  requests = List.filled_by(25 + rng.below(16), _ => any_request(edit rng, households))
   paydays = List.filled_by(364 / days_apart, at => {
     payday(1 + at * days_apart, days_apart * (40_00 + rng.below(10_00)), keep: days_apart * 35_00)
   })
@@ -26,6 +25,14 @@ pub fn year_budget(seed: u64) -> Budget {
     requests.map(request => if rng.below(8) == 0 { 0 } else { Int(request.amount) }),
     edit rng,
   )
+}
+
+// The same, but half of the years have limits on early money.
+pub fn year_budget(seed: u64) -> Budget {
+  budget = year_without_limits(seed)
+  var rng = random.new(~seed), requests = copy budget.requests
+  if rng.below(2) == 0 { model.limit_early_money(edit requests, 120, edit rng) }
+  budget_of(budget.paydays, budget.households, requests)
 }
 
 // A few months in which most requests come round again, and her wages often fall short of them.

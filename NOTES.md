@@ -2,10 +2,11 @@
 
 ## Open question
 
-- Should "no crumbs" cover offers too? It's taken to be about the parts in the plan. An offer is for all
-  that a need still lacks, and the owner has asked before for a remainder of 0.50 PHP to be offered. So
-  a remainder of any size is still offered, and it's the flat fee alone that decides whether it has to
-  join a transfer.
+- What should happen when she can't afford to round a transfer up? The ticket says that each one is
+  rounded, and that each request gets what it would without `round_to`. With too little left over, both
+  together would touch what she keeps, and rule 1 outranks them. So that transfer goes unrounded, and
+  its Send line just has no extra. This is common when a flexible need gets only a part, since that
+  takes all that's left. Should such a need get a little less instead, to make the sum round?
 
 ## Rules that must always hold
 
@@ -20,6 +21,8 @@
 8. An offer that joins a transfer names one that goes to the same household on that payday.
 9. No money arrives earlier than its request allows, unless no later payday is in time for it.
 10. Every rule that holds for a request holds for each repeat.
+11. Rounding never takes anything from a transfer, and always adds less than `round_to`.
+12. A budget without `round_to` gets the plan that it got before there was such a field.
 
 ## Other rules
 
@@ -58,11 +61,19 @@
   transfer. A relative may get a little more than was promised, but never less.
 - Even if the search is cut short, a bill is funded if she could pay it and the funded bills ahead of
   it by sending each on the last payday that's in time for it.
+- A transfer is rounded up to its household's `round_to` once, as a whole, after the plan is settled.
+  Each request gets the same amount, on the same date, as it would without it. The extra is a gift: it
+  belongs to no request, and isn't taken off a later transfer or an offer.
+- Rounding is paid for from what she'd otherwise hold on that payday and on every later one. If that
+  doesn't cover all of it, or the round sum is too large for an amount, the transfer stays as it is.
+  Earlier paydays are rounded first, and on one payday the household that's listed first.
 - A budget is refused if her wages so far don't cover her own costs on some payday.
 - An amount, her whole income and all that one household asks for are each at most 10^15 of the
   currency's smallest unit.
-- A later date is offered only for all that a request still lacks. Bills have first call on the
-  leftovers, and then flexible needs, each by rank.
+- A later date is offered only for all that a request still lacks, however little: "no crumbs" covers
+  only the plan's parts. Bills have first call on the leftovers, and then flexible needs, each by rank.
+- Offers come from what's left over after the rounding, so rounding can delay one or leave none. They
+  aren't rounded, even when they join a transfer that is.
 - If a need has had a part, and what it lacks is worth less than the flat fee, that's offered only on a
   payday where it joins a transfer. It takes the earliest that the leftovers allow, or has no offer.
 - A repeat of a flexible need is offered only a date before the next repeat is due, or would have been

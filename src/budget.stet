@@ -6,7 +6,14 @@ import ./money { Amount, Currency, PositiveAmount, Tariff, max_amount }
 // make up the difference.
 pub data Payday { date: Date, pay: Amount, keep: Amount }
 
-pub data Household { name: Text, currency: Currency, tariff: Tariff, days_to_arrive: u16 = 0 }
+// Its transfers are rounded up to deliver a multiple of `round_to`, which is in its own currency.
+pub data Household {
+  name: Text,
+  currency: Currency,
+  tariff: Tariff,
+  days_to_arrive: u16 = 0,
+  round_to: PositiveAmount? = none,
+}
 
 // A bill is all or nothing. Any part of a flexible need helps.
 pub type Kind = bill | flexible

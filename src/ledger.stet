@@ -1,12 +1,13 @@
 // Turns promises into transfers, and accounts for every cent of each paycheck.
-import ./budget { Budget, Payday, spare_from }
+import ./budget { Budget, Household, Payday, spare_from }
 import ./money { Amount, PositiveAmount, Price, max_amount }
 
 // Money for one request, in the household's currency, and the payday on which it leaves.
 pub data Promise { household: Size, payday: Size, amount: PositiveAmount }
 
-// `delivers` is in the household's currency.
-pub data Transfer { household: Size, delivers: PositiveAmount, price: Price }
+// `delivers` is in the household's currency. It includes `extra`, which was added to make a round
+// sum and belongs to no request.
+pub data Transfer { household: Size, delivers: PositiveAmount, price: Price, extra: Amount = 0 }
 
 // One payday. `held` is what remains afterward, apart from what she keeps for herself.
 pub data Statement { transfers: List<Transfer>, held: Amount }
@@ -32,7 +33,7 @@ pub proof fn is_made_of_promises(promises: [Promise], payday: Int, household: In
 }
 
 // A household gets one transfer if it was promised anything, and otherwise none. The transfer
-// delivers all that was promised, at the household's tariff.
+// delivers all that was promised and its extra, at the household's tariff.
 pub spec fn carries(
   transfers: [Transfer],
   budget: Budget,
@@ -45,9 +46,16 @@ pub spec fn carries(
   })
     and every transfer in transfers {
       transfer.household < budget.households.size
-        and transfer.delivers == promised(promises, payday, transfer.household)
+        and transfer.delivers == promised(promises, payday, transfer.household) + transfer.extra
+        and has_fair_extra(transfer, budget.households[transfer.household])
         and budget.households[transfer.household].tariff.charges(transfer.price, transfer.delivers)
     }
+}
+
+// An extra is less than the household's `round_to`, and makes the transfer a multiple of that.
+spec fn has_fair_extra(transfer: Transfer, household: Household) -> Bool {
+  transfer.extra == 0
+    or household.round_to is some(step) and transfer.extra < step and transfer.delivers % step == 0
 }
 
 pub spec fn held_before(statements: [Statement], payday: Int) -> Int {
@@ -147,4 +155,25 @@ fn transfers_on(budget: Budget, promises: [Promise], payday: Size) -> List<Trans
   }
 
   transfers
+}
+
+// Rounds one of a payday's transfers up, and pays for that from what she holds. If she'd then run
+// short, on that payday or a later one, it stays as it is.
+pub fn round_up(edit statements: List<Statement>, budget: Budget, payday: Size, at: Size) {
+  transfer = statements[payday].transfers[at]
+  rounded = rounded_up(transfer, budget.households[transfer.household]) else return
+  cost = rounded.price.total() - transfer.price.total()
+  if statements[payday..].any(statement => statement.held < cost) { return }
+
+  statements[payday].transfers[at] = rounded
+  for later in payday..statements.size { statements[later].held -= cost }
+}
+
+// Returns none if there's nothing to round, or if the round sum or its price is too large.
+fn rounded_up(transfer: Transfer, household: Household) -> Transfer? {
+  step = try household.round_to
+  if transfer.delivers % step == 0 { return none }
+  extra = step - transfer.delivers % step
+  delivers = try PositiveAmount.of(transfer.delivers + extra)
+  Transfer { ..transfer, delivers, price: try household.tariff.price(delivers), extra }
 }

@@ -68,7 +68,8 @@ pub proof fn no_fee_is_wasted(plan: Plan, payday: Size, transfer: Transfer) {
   require payday < plan.statements.size, plan.statements[payday].transfers.has(transfer)
 
   spec tariff = plan.budget.households[transfer.household].tariff
-  claim transfer.delivers * tariff.rate.sent >= tariff.flat_fee * tariff.rate.received
+  spec for_requests = transfer.delivers - transfer.extra
+  claim for_requests * tariff.rate.sent >= tariff.flat_fee * tariff.rate.received
     or any at, request in plan.budget.requests {
       request.household == transfer.household
         and plan.promises[at] is some(promise)
@@ -84,7 +85,7 @@ pub proof fn no_fee_is_wasted(plan: Plan, payday: Size, transfer: Transfer) {
     if plan.promises[at] is some(promise)
         and promise.payday == payday
         and promise.household == household {
-      request.household == household and promise.amount <= transfer.delivers
+      request.household == household and promise.amount <= for_requests
     }
   }
 
@@ -94,7 +95,7 @@ pub proof fn no_fee_is_wasted(plan: Plan, payday: Size, transfer: Transfer) {
         and promise.household == household
         and not plan.budget.is_small_part(request, promise.amount) {
       promise.amount == request.amount
-        or transfer.delivers * tariff.rate.sent >= tariff.flat_fee * tariff.rate.received
+        or for_requests * tariff.rate.sent >= tariff.flat_fee * tariff.rate.received
     }
   }
 }
@@ -120,7 +121,7 @@ pub spec fn is_possible(budget: Budget, promises: [Promise?]) -> Bool {
 }
 
 // Replaces the promises, unless the new ones break a request's terms, leave a small part with
-// nothing to ride with, or cost more than she can afford.
+// nothing to ride with, or cost more than she can afford. The new transfers aren't rounded up.
 pub fn Plan.revise(edit self, promises: [Promise?]) -> Bool {
   require promises.size == @promises.size
   claim identical(@budget, old @budget)
@@ -135,6 +136,15 @@ pub fn Plan.revise(edit self, promises: [Promise?]) -> Bool {
   @statements = ledger.settle(@budget, promises.filter_map(promise => promise)) else return false
   @promises = copy promises
   true
+}
+
+// Rounds up each transfer that the leftovers allow, the earliest first.
+pub fn Plan.round_up(edit self) {
+  for payday in 0..@statements.size {
+    for at in 0..@statements[payday].transfers.size {
+      ledger.round_up(edit @statements, @budget, payday, at)
+    }
+  }
 }
 
 fn meets_terms(promise: Promise, request: Request, budget: Budget) -> Bool {

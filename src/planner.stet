@@ -31,13 +31,17 @@ pub fn make_plan(budget: Budget, width: Width = default_width) -> Proposal {
   share_the_rest(edit scheduler)
   scheduler.cut_fees()
 
+  // This comes last, so that it has no say in what a request gets, or when.
+  var made = scheduler.plan
+  made.round_up()
+
   // Nothing after the bills were decided has changed what any of them gets.
-  prove keeps_bills(scheduler.plan, with_bills)
-  prove every request in 0..budget.requests.size { had_its_chance(scheduler.plan, request) } by {
-    only_those_ahead_matter(scheduler.plan, with_bills, request)
+  prove keeps_bills(made, with_bills)
+  prove every request in 0..budget.requests.size { had_its_chance(made, request) } by {
+    only_those_ahead_matter(made, with_bills, request)
   }
 
-  Proposal { plan: scheduler.plan, is_exhaustive: scheduler.is_exhaustive }
+  Proposal { plan: made, is_exhaustive: scheduler.is_exhaustive }
 }
 
 // At any width, a bill is unmet only if she couldn't pay it and the funded bills ahead of it, each

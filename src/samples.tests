@@ -19,6 +19,10 @@ pub fn home(flat_fee: Int = 0, days_to_arrive: u16 = 0) -> Household {
   }
 }
 
+pub fn rounding_to(step: Int, household: Household) -> Household {
+  Household { ..household, round_to: step }
+}
+
 pub fn bill(amount: Int, due: Int, rank: Int = 1, household: Int = 0) -> Request {
   Request { name: "bill", household, kind: :bill, rank, amount, due: day(due) }
 }

@@ -44,6 +44,22 @@ test "a caller can build a budget, and get its answers, transfers, totals and of
   expect sendhome.late_offers(plan).map(offer => offer.arrives) == [january(8)]
 }
 
+test "a caller can have transfers rounded up, and see each one's extra" {
+  dollars = Currency.iso("USD")
+  tariff = Tariff { rate: Rate { sent: 1, received: 1 }, flat_fee: 5_00 }
+  budget = Budget.new(
+    dollars,
+    [Payday { date: january(1), pay: 100_00, keep: 40_00 }],
+    [Household { name: "Nanay", currency: dollars, tariff, round_to: 10_00 }],
+    [Request { name: "Power", household: 0, kind: :bill, rank: 1, amount: 23_47, due: january(2) }],
+  )
+
+  plan = sendhome.make_plan(budget).plan
+  transfer = plan.statements[0].transfers[0]
+  expect transfer.delivers == 30_00 and transfer.extra == 6_53
+  expect plan.totals().left_over == 25_00
+}
+
 test "a caller can enter repeats and limits, and tell which repeat each answer is for" {
   dollars = Currency.iso("USD")
   tariff = Tariff { rate: Rate { sent: 1, received: 1 }, flat_fee: 5_00 }

@@ -36,6 +36,7 @@ data HouseholdEntry {
   flat_fee: Money = 0,
   percent_fee: Percent = 0,
   days_to_arrive: u16 = 0,
+  round_to: AskedMoney? = none,
 }
 
 data RequestEntry {
@@ -51,6 +52,7 @@ data RequestEntry {
 }
 
 BudgetFile is Json
+HouseholdEntry is Json { null_is_none = false }
 
 RequestEntry is Json {
   period as "every"
@@ -113,7 +115,18 @@ fn read_household(
     percent_fee: entry.percent_fee.units,
   }
 
-  Household { name: entry.name, currency, tariff, days_to_arrive: entry.days_to_arrive }
+  var household = Household {
+    name: entry.name,
+    currency,
+    tariff,
+    days_to_arrive: entry.days_to_arrive,
+  }
+
+  if entry.round_to is some(written) {
+    household.round_to = smallest_units(written, currency, "\"round_to\" in {place}")
+  }
+
+  household
 }
 
 fn positions_by_name(households: [Household]) -> Map<Text, Size> {

@@ -79,6 +79,22 @@ test "a field that's missing, misspelled or out of range is named" {
   expect refusal(`"currency": "VND"`, `"currency": "vnd"`).contains("three capital letters")
 }
 
+fn with_round_to(written: Str) -> Text {
+  sample.replace(`"days_to_arrive": 2`, "\"round_to\": {written}")
+}
+
+test "round_to is an amount above zero, and a mistake in it names the field" {
+  expect read(sample).households[0].round_to is none
+  expect read(with_round_to("1e15")).households[0].round_to == 1_000_000_000_000_000
+  expect refusal(sample, with_round_to("0.5"))
+    == `"round_to" in the household "Mẹ" has 0.5, but VND has 0 decimals`
+  expect refusal(sample, with_round_to("1000000000000001"))
+    == `"round_to" in the household "Mẹ" has an amount that's too large`
+
+  bad = each("0", "-1", "0.0001", "1e16", "1e400", "true", "null")
+  expect refusal(sample, with_round_to(bad)).contains("households[0].round_to")
+}
+
 // The sample, with more fields in its request.
 fn with_fields(fields: Str) -> Text { sample.replace(`"rank": 2`, "\"rank\": 2, {fields}") }
 
@@ -124,7 +140,7 @@ test "every figure is read in its own currency, for each mix of decimals" {
       "currency": "{hers}",
       "rates": \{"{theirs}": 2.5},
       "paydays": [\{"date": "2027-01-01", "pay": 900, "keep": 300}],
-      "households": [\{"name": "Lan", "currency": "{theirs}", "flat_fee": 7, "percent_fee": 2.5}],
+      "households": [\{"name": "Lan", "currency": "{theirs}", "flat_fee": 7, "percent_fee": 2.5, "round_to": 50}],
       "requests": [
         \{"name": "Rent", "household": "Lan", "kind": "bill", "rank": 1, "amount": 1000, "due": "2027-01-20"}
       ]
@@ -134,6 +150,7 @@ test "every figure is read in its own currency, for each mix of decimals" {
   expect budget.currency.code == hers and budget.households[0].currency.code == theirs
   expect budget.paydays == [payday(1, 900 * her_unit, keep: 300 * her_unit)]
   expect budget.requests[0].amount == 1000 * their_unit
+  expect budget.households[0].round_to == 50 * their_unit
   expect budget.households[0].tariff.price(1000 * their_unit)
     == Price { sent: 400 * her_unit, fee: 17 * her_unit }
 }

@@ -90,6 +90,28 @@ test "a repeat of a need is offered only a date before the next is due" with sce
   expect_case("repeat_lapses")
 }
 
+test "a transfer is rounded up once, and its line ends with the extra" with scenarios {
+  expect_case(each("round_power", "round_once", "round_dong"))
+}
+
+test "the extra isn't taken off a later transfer" with scenarios { expect_case("round_each_month") }
+
+test "the percent fee is reckoned from the round sum" with scenarios {
+  expect_case("round_percent_fee")
+}
+
+test "an offer isn't rounded, and comes from what the rounding leaves" with scenarios {
+  expect_case("round_before_offers")
+}
+
+test "a round_to of zero, or with too many decimals, is a mistake in the budget" with scenarios {
+  with_tool(() => {
+    outcome =
+      run_command("", input: case_file(each("round_to_zero.json", "round_to_half_a_dong.json")))
+    expect outcome.exit_code == 1 and outcome.stdout == "" and outcome.stderr.contains("round_to")
+  })
+}
+
 test "an until before the due date is a mistake in the budget" with scenarios {
   with_tool(() => {
     expect run_command("", input: case_file("until_before_due.json")) == CommandResult {
@@ -142,7 +164,8 @@ test "an offer that joins a transfer says which, and the name can't forge a line
 }
 
 test "a damaged budget is planned or refused, and never panics" (position: u16, new_byte: u8?) {
-  var source = each(Text(family), case_file("repeat_lapses.json")).into_bytes()
+  var source =
+    each(Text(family), case_file("repeat_lapses.json"), case_file("round_once.json")).into_bytes()
   at = Int(position) % source.size
   if new_byte is some(byte) { source[at] = byte } else { source.truncate(at) }
   _ = report_for(source) catch budget_file.Invalid(_) { return }

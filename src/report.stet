@@ -34,8 +34,14 @@ fn instruction(plan: Plan, payday: Size, transfer: Transfer) -> Text {
   }
 
   household = plan.budget.households[transfer.household]
-  "Send {price_text(transfer.price, plan.budget.currency)} to {printable(household.name)}: "
-    + "{household.currency.show(transfer.delivers)} for {purposes.join(", ")}"
+  var line =
+    "Send {price_text(transfer.price, plan.budget.currency)} to {printable(household.name)}: "
+      + "{household.currency.show(transfer.delivers)} for {purposes.join(", ")}"
+  if transfer.extra > 0 {
+    line += ", plus {household.currency.show(transfer.extra)} to round up"
+  }
+
+  line
 }
 
 fn answers_section(plan: Plan) -> Text {

@@ -52,6 +52,47 @@ pub fn limit_early_money(edit requests: List<Request>, days: Int, edit rng: rand
   }
 }
 
+// Gives most of the households a `round_to`, which may be tiny or more than she could ever send.
+pub fn with_rounding(budget: Budget, seed: u64) -> Budget {
+  var rng = random.new(seed +% 1), households = copy budget.households
+  for edit household in households {
+    if rng.below(4) > 0 { household.round_to = 1 + rng.below(10.pow(1 + rng.below(6))) }
+  }
+
+  Budget.new(budget.currency, budget.paydays, households, budget.requests)
+}
+
+// `sums[payday][household]` is what goes there then. Each in turn is rounded up, and put back if
+// she could no longer get through every payday.
+pub fn round_sums(budget: Budget, take sums: List<List<Int>>) -> List<List<Int>> {
+  for on in 0..sums.size {
+    for household, recipient in budget.households {
+      exact = sums[on][household]
+      sums[on][household] = exact.round_up(recipient.round_to else 1)
+      if holdings(budget, sums).any(held => held < 0) { sums[on][household] = exact }
+    }
+  }
+
+  sums
+}
+
+// What she holds after each payday, if she sends these sums.
+pub fn holdings(budget: Budget, sums: [List<Int>]) -> List<Int> {
+  var held = 0, all = List<Int>()
+  for on, wages in budget.paydays {
+    held += wages.pay - wages.keep
+    for household, sum in sums[on] {
+      if sum > 0 {
+        held -= transfer_cost(budget.households[household].tariff, sum)
+      }
+    }
+
+    all.push(held)
+  }
+
+  all
+}
+
 pub fn transfer_cost(tariff: Tariff, amount: Int) -> Int {
   sent = (amount * tariff.rate.sent).ceil_div(tariff.rate.received)
   sent + tariff.flat_fee + (sent * tariff.percent_fee).ceil_div(10_000)

@@ -2,7 +2,7 @@ import ./budget { Payday, Request }
 import ./model
 import ./planner
 import ./repeats { repeats_of }
-import ./samples { bill, budget_of, day, home, need, payday }
+import ./samples { bill, budget_of, day, home, need, payday, rounding_to }
 import ./years
 
 fn weekly() -> List<Payday> {
@@ -97,6 +97,18 @@ test "what a lapsed repeat would have had is free for another offer" {
   requests = repeats_of(need(50_00, due: 3), :week, until: day(3)) + [need(50_00, due: 3, rank: 2)]
   expect offered([payday(1, 0), payday(7, 55_00)], requests) == [(0, 50_00, day(9))]
   expect offered([payday(1, 0), payday(8, 55_00)], requests) == [(1, 50_00, day(10))]
+}
+
+test "an offer that joins a round sum is for all that's lacking, whatever the extra" {
+  budget = budget_of(
+    [payday(1, 0), payday(8, 50_00)],
+    [rounding_to(10_00, home(5_00))],
+    [bill(1_23, due: 1), bill(12_00, due: 8)],
+  )
+  plan = planner.make_plan(budget).plan
+  expect plan.statements[1].transfers.map(transfer => transfer.extra) == [8_00]
+  expect late_offers(plan).map(offer => (offer.amount, offer.price, offer.joins))
+    == [(1_23, Price { sent: 1_23, fee: 0 }, some(1))]
 }
 
 test "no date is offered past the end of the calendar" {

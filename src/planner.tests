@@ -420,3 +420,29 @@ test "money leaves as late as its transfer can, in the last transfer that's in t
     }
   }
 }
+
+// For each payday and household, what its transfer delivers, or 0.
+fn sums_sent(plan: Plan) -> List<List<Int>> {
+  plan.statements.map(statement => {
+    var sums = List.filled(plan.budget.households.size, 0)
+    for transfer in statement.transfers { sums[transfer.household] = transfer.delivers }
+    sums
+  })
+}
+
+test "rounding changes no request's amount or date, and is done wherever she can afford it" (
+  seed: u64,
+) {
+  width = each(1, default_width)
+  for plain in [model.small_budget(seed), years.year_budget(seed), years.repeating_budget(seed)] {
+    budget = model.with_rounding(plain, seed)
+    (exact, rounded) = (make_plan(plain, width), make_plan(budget, width))
+    expect rounded.plan.promises == exact.plan.promises
+    expect rounded.is_exhaustive == exact.is_exhaustive
+
+    sums = model.round_sums(budget, sums_sent(exact.plan))
+    expect sums_sent(rounded.plan) == sums
+    expect rounded.plan.statements.map(statement => Int(statement.held))
+      == model.holdings(budget, sums)
+  }
+}

@@ -44,6 +44,13 @@ fn price(sent: Str, fee: Str, wages: Currency) -> Price {
   Price { sent: units(sent, wages), fee: units(fee, wages) }
 }
 
+// An extra is only mentioned if there is one.
+fn extra(words: Str, currency: Currency) -> Int {
+  figure = words.strip_suffix(" {currency.code} to round up") else panic("what is {words}?")
+  expect units(figure, currency) > 0
+  units(figure, currency)
+}
+
 fn request_named(name: Str, budget: Budget) -> Size {
   budget.requests.find_where(
     request => name
@@ -64,15 +71,17 @@ fn Page.instructions(edit self, budget: Budget) -> Instructions {
 
     var transfers = List<Transfer>()
     while @next_if("  Send # + # fee to #: # # for #")
-        is some([sent, fee, name, amount, code, purposes]) {
+        is some([sent, fee, name, amount, code, rest]) {
       household =
         budget.households.find_where(home => home.name == name) else panic("who is {name}?")
       currency = budget.households[household].currency
       expect code == currency.code
+      (purposes, ending) = rest.cut_text(", plus ")
       transfers.push(Transfer {
         household,
         delivers: units(amount, currency),
         price: price(sent, fee, wages),
+        extra: if ending is some(words) { extra(words, currency) } else { 0 },
       })
 
       for purpose in purposes.split_text(", ") {
@@ -199,6 +208,13 @@ test "so does the plan for a whole year" (seed: u64, decimals: Decimals) {
 
 test "and so does one with repeats" (seed: u64, decimals: Decimals) {
   expect_to_read_back(planner.make_plan(with_names(years.repeating_budget(seed), decimals)).plan)
+}
+
+test "and one with round sums" (seed: u64, decimals: Decimals) {
+  for plain in [model.small_budget(seed), years.repeating_budget(seed)] {
+    budget = with_names(model.with_rounding(plain, seed), decimals)
+    expect_to_read_back(planner.make_plan(budget).plan)
+  }
 }
 
 test "any amount reads back as it was written" (amount: Amount, decimals: Decimals) {

@@ -2,7 +2,9 @@
 // searches, it can't break them.
 import time { Date }
 import ./budget { Budget, Request }
-import ./ledger { Promise, Statement, Transfer, accounts_for, can_afford, held_before }
+import ./ledger {
+  Promise, Statement, Transfer, accounts_for, can_afford, held_before, is_round_if_affordable,
+}
 import ./money { Amount, PositiveAmount }
 
 // `promises` has an entry for each request, and `statements` one for each payday.
@@ -138,11 +140,24 @@ pub fn Plan.revise(edit self, promises: [Promise?]) -> Bool {
   true
 }
 
+// No transfer is left unrounded that she could still afford to round.
+pub spec fn is_rounded(plan: Plan) -> Bool {
+  every payday, statement in plan.statements {
+    every at in 0..statement.transfers.size {
+      is_round_if_affordable(plan.statements, plan.budget, payday, at)
+    }
+  }
+}
+
 // Rounds up each transfer that the leftovers allow, the earliest first.
 pub fn Plan.round_up(edit self) {
+  claim identical(@budget, old @budget) and @promises == old @promises
+  claim is_rounded(self)
+
+  spec made = @promises.filter_map(promise => promise)
   for payday in 0..@statements.size {
     for at in 0..@statements[payday].transfers.size {
-      ledger.round_up(edit @statements, @budget, payday, at)
+      ledger.round_up(edit @statements, @budget, proof_only(made), payday, at)
     }
   }
 }

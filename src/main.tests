@@ -181,3 +181,14 @@ test "the most extreme figures are planned, and never panic" {
     .replace(each("2027-02-20", "2027-02-26"), "9999-12-31")
   expect report_for(source).contains("Income")
 }
+
+test "and so are the most extreme round sums" {
+  step = each("0.01", "100", "10000000000000")
+  source = family
+    .replace(`"days_to_arrive"`, "\"round_to\": {step}, \"days_to_arrive\"")
+    .replace("56.25", each("0.0000000001", "56.25", "900000000"))
+    .replace("1400", each("1100", "2500000000000"))
+    .replace("60000", each("0.01", "9999999989000"))
+    .replace(`"percent_fee": 1`, each(`"percent_fee": 0`, `"percent_fee": 100`))
+  expect report_for(source).contains("Income")
+}

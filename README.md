@@ -31,7 +31,8 @@ Rosa
    worth less than 100 of her currency's smallest unit, such as 1.00 USD.
 4. Transfers to one household are combined to cost the least, without sending anything earlier than
    its request allows.
-5. Whatever falls short gets a later date, if the leftovers can cover it. That's only an offer: the
+5. A transfer to a household with a `round_to` is rounded up, if the leftovers can pay for that.
+6. Whatever falls short gets a later date, if the leftovers can cover it. That's only an offer: the
    money stays in her leftovers. If that payday has a transfer to the household, the offer joins it.
    The rest of a need is offered only that way if it's worth less than the flat fee. A repeat of a
    flexible need is offered only a date before the next one is due.
@@ -49,7 +50,7 @@ The command reads JSON from a file or standard input, as in [examples/family.jso
 | `currency` | The ISO code of her wages' currency |
 | `rates` | For each other currency, how much of it 1 of hers buys |
 | `paydays` | Each has a `date`, the `pay`, and what she'll `keep` to live on. If `keep` is more than `pay`, earlier paydays cover it. Enter savings as a payday |
-| `households` | Each has a `name` and a `currency`. It may have a `flat_fee` (in her currency) and a `percent_fee`, both paid on top of each transfer, and `days_to_arrive`. Those are 0 if left out |
+| `households` | Each has a `name` and a `currency`. It may have a `flat_fee` (in her currency) and a `percent_fee`, both paid on top of each transfer, and `days_to_arrive`. Those are 0 if left out. It may also have `round_to` |
 | `requests` | Each has a `name`, a `household`, a `kind` (`bill` or `flexible`), a `rank` (1 is highest), an `amount` in the household's currency, and a `due` date. It may have `every` with `until`, and `days_early` |
 
 A request that comes round again is entered once. This is a monthly need:
@@ -66,6 +67,18 @@ and a transfer names it with its date, as in `Groceries (2027-02-28)`.
 `days_early`, from 0 to 65535, is the most days before it's due that a request's money may arrive. If
 it's left out, a repeat has 7, 14 or 30 by its period, and any other request has no limit. If no
 payday's transfer would arrive within those days, it goes on the last payday that's in time.
+
+`round_to` is for a household that collects cash. It's an amount above zero in that household's
+currency, such as 100, and each transfer there is rounded up, as a whole, to deliver a multiple of it:
+
+```text
+  Send 48.00 + 5.00 fee to Nanay: 2,400.00 PHP for Power, plus 52.15 PHP to round up
+```
+
+What she sends and the percent fee are reckoned from the round sum. The extra is a gift, so each request
+gets the same amount on the same date as it would without `round_to`. It's paid for from her leftovers,
+earlier paydays first, and **a transfer that they can't cover goes unrounded.** That's usual when a
+flexible need takes all that she has. Offers aren't rounded, and come from what the rounding leaves.
 
 The command exits with 0 for a plan, even one with unmet requests, 1 for a mistake in the budget, 2 for a bad
 command line or an unreadable file, and 3 if the output was lost.
@@ -100,6 +113,9 @@ To enter a repeating request without a file, list `repeats_of(request, :month, u
 requests for `Budget.new`. Either way `budget.requests` has an entry for each repeat, with its own `due`
 and its `repeat.number`, and answers and offers go by position in that list.
 
+A `Household` has a `round_to` too. A transfer's `extra` is how much of what it `delivers` was added to
+round it up.
+
 `plan.statements` has each payday's transfers, `plan.totals()` adds them up, `late_offers(plan)` gives
 the later dates, and `report_text(plan)` is the plan as the command prints it. That text has no warning
 of a search that was cut short, so look at `is_exhaustive` in what `make_plan` returns.
@@ -122,8 +138,14 @@ Proved of every plan that the library returns, at any width:
   what it gets.
 - A bill is funded if she could pay it and the funded bills ahead of it by sending each on its last
   payday. One that fits only if something is sent early to save a fee is only tested.
-- A household gets at most one transfer on a payday. That delivers all it was promised from that payday,
-  at its rate and with its fees.
+- A household gets at most one transfer on a payday. That delivers all it was promised from that payday
+  and its extra, at its rate and with its fees.
+- Rounding never takes anything from a transfer. An extra is less than `round_to`, and makes the transfer
+  a multiple of it. A household without `round_to` gets no extra.
+- A transfer is left unrounded only if rounding it would cost more than the plan has her hold on that
+  payday or a later one, or if the round sum or its price is too large for an amount.
+- The step that rounds changes no request's amount or payday. That the steps before it take no notice of
+  `round_to` is only tested.
 - Every transfer carries a request that gets all it asked for, or at least what the flat fee is worth.
   So neither the plan nor an offer pays a flat fee to send less than it's worth, unless that gives
   someone all that they asked for.
@@ -145,10 +167,11 @@ Proved of every plan that the library returns, at any width:
 Only tested:
 
 - **That the plan sends all it can, for the least in fees.** Unless the search says it was cut short, a
-  bill is unmet only if it can't be paid with those ahead of it, and no other transfers cost less. One
-  model tries every payday for every request, on budgets of up to 4 paydays and 7 requests. A second
-  tries every way of combining transfers, on years of up to 52 paydays, 4 households and 40 requests,
-  and on a few months of repeats. Many of these budgets have limits on early money.
+  bill is unmet only if it can't be paid with those ahead of it, and no other transfers cost less before
+  they're rounded up. One model tries every payday for every request, on budgets of up to 4 paydays and
+  7 requests. A second tries every way of combining transfers, on years of up to 52 paydays, 4
+  households and 40 requests, and on a few months of repeats. Many of these budgets have limits on early
+  money.
   Both keep to NOTES.md's rule that a request takes the last transfer in time for it. That rule can cost
   a few cents of rounding, so a bill that would fit to the cent can be shown as unmet, with no warning.
 - **That a narrow search refuses no bill which her leftovers cover** when it's decided, with three
@@ -160,6 +183,9 @@ Only tested:
   that all those of its rank could have. Apart from a few cents, it never goes short because another of
   its rank has a larger fraction. With the search cut short, shares may be less even and a part may miss
   its ride, but lower needs still don't change them.
+- **That `round_to` changes nothing but the rounding.** Generated budgets are planned with and without
+  it, and every request gets the same on the same payday. A model says which transfers are rounded when
+  she can't afford them all.
 - **The printed plan.** The command is proved to print the report of the plan for the budget that it
   read, but the report's figures aren't proved. Tests read generated plans back from their text, with
   currencies of 0 to 3 decimals, and expect every figure, name and date of the plan and its offers.

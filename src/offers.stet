@@ -71,6 +71,13 @@ pub fn late_offers(plan: Plan) -> List<Offer> {
       can_join(plan, offers, request, payday) == can_join(plan, before, request, payday)
     }
 
+    // So any payday that would do for it now is one that `first_offer` weighed.
+    prove every payday in 0..spare.size {
+      if is_late_chance(plan, offers, request, payday) and has_room(plan, offers, request, payday) {
+        offer.payday <= payday
+      }
+    }
+
     prove is_offered_soonest(plan, offers, request)
     prove every done in 0..turn { is_offered_soonest(plan, offers, queue[done]) } by {
       stays_soonest(plan, before, offer, queue[done])

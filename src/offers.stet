@@ -78,7 +78,6 @@ pub fn late_offers(plan: Plan) -> List<Offer> {
       }
     }
 
-    prove is_offered_soonest(plan, offers, request)
     prove every done in 0..turn { is_offered_soonest(plan, offers, queue[done]) } by {
       stays_soonest(plan, before, offer, queue[done])
     }

@@ -123,75 +123,84 @@ of a search that was cut short, so look at `is_exhaustive` in what `make_plan` r
 
 ## What's proved, and what's tested
 
-Proved of every plan that the library returns, at any width:
+The proofs are about the plan that `make_plan` returns, at any width, and its offers. They start from
+the budget that was read, and stop before the plan is written out as text. If a caller changes a plan
+with `Plan.revise`, it still keeps the rules under Money, but not those under Bills, and it's unrounded.
 
-- On each payday, what she held and what she's paid equal what she keeps, sends, pays in fees and still
-  holds, which is never negative. So her own money is never touched, and the totals equal her income.
-- A bill gets its whole amount by its due date, or nothing. A flexible need never gets more than it asked
-  for, and never gets it late. It gets nothing, all of it, or a part that's worth at least 100 of her
-  smallest unit.
+### Proved
+
+Money:
+
+- On each payday, what she held plus her pay equals what she keeps, sends, pays in fees and still holds.
+  She never holds less than nothing. So her own money is never touched, and the totals equal her income.
+- A bill gets its whole amount by its due date, or nothing.
+- A flexible need is never sent late, or given more than it asked for. Any part of it is worth at least
+  100 of her currency's smallest unit. How much it gets is only tested.
 - No money arrives earlier than its request allows, unless no later payday is in time for it.
-- `repeats_of` gives the whole series, with the right dates, and fails just if there would be none or
-  more than 120. Each repeat has the request's terms, and its period's `days_early` if it gave none. The
-  planner takes it as any other request, so all that's in this list holds for each repeat.
-- When a bill is decided, only the bills ahead of it have been given money, and no later step changes
-  what it gets.
-- A bill is funded if she could pay it and the funded bills ahead of it by sending each on its last
-  payday. One that fits only if something is sent early to save a fee is only tested.
-- A household gets at most one transfer on a payday. That delivers all it was promised from that payday
-  and its extra, at its rate and with its fees.
-- Rounding never takes anything from a transfer. An extra is less than `round_to`, and makes the transfer
-  a multiple of it. A household without `round_to` gets no extra.
-- A transfer is left unrounded only if rounding it would cost more than the plan has her hold on that
-  payday or a later one, or if the round sum or its price is too large for an amount.
-- The step that rounds changes no request's amount or payday. That the steps before it take no notice of
-  `round_to` is only tested.
-- Every transfer carries a request that gets all it asked for, or at least what the flat fee is worth.
-  So neither the plan nor an offer pays a flat fee to send less than it's worth, unless that gives
-  someone all that they asked for.
-- The date in an answer is the day on which that request's transfer arrives. "No payday is soon enough"
-  is the answer just when that's so.
-- A later offer is for just what the request lacks. Its date is the day its transfer would arrive, and
-  is the earliest after the due date that the leftovers allow, after the offers ahead of it. For a
-  remainder that's worth less than the flat fee, only paydays with a transfer to join count. For a
-  repeat of a flexible need, only dates before the next is due count. A short request has one offer if
-  there's such a date. She could pay for all the offers together.
-- An offer has no flat fee just when the plan, or an offer ahead of it, already sends to its household
-  on that payday. It then names a request whose money goes to that household on that payday.
-- Each step that raises flexible needs together gives them the same fraction, rounded down, unless one
-  already had more. What they get in the end, and that a higher rank comes first, is only tested.
-- If any search reports that it gave up early with nothing found, or the last one for fees reports
-  being cut short at all, the plan is marked and the command's output ends with the warning. That a
-  search reports this truthfully is only tested.
+- A household gets at most one transfer on a payday. It delivers what its requests were promised, plus
+  any extra from rounding, at that household's rate and fees.
+- She never pays a flat fee to send less than it's worth, unless that transfer gives someone all that
+  they asked for. This holds for offers too.
+- The date that a relative is told is the day that their transfer arrives. They're told "no payday is
+  soon enough" exactly when that's so.
 
-Only tested:
+Bills:
 
-- **That the plan sends all it can, for the least in fees.** Unless the search says it was cut short, a
-  bill is unmet only if it can't be paid with those ahead of it, and no other transfers cost less before
-  they're rounded up. One model tries every payday for every request, on budgets of up to 4 paydays and
-  7 requests. A second tries every way of combining transfers, on years of up to 52 paydays, 4
-  households and 40 requests, and on a few months of repeats. Many of these budgets have limits on early
-  money.
-  Both keep to NOTES.md's rule that a request takes the last transfer in time for it. That rule can cost
-  a few cents of rounding, so a bill that would fit to the cent can be shown as unmet, with no warning.
-- **That a narrow search refuses no bill which her leftovers cover** when it's decided, with three
-  cents to spare for rounding. Another test removes the lower ranks, and expects no higher bill's fate
-  to change.
-- **Equal shares, and small parts.** By the same models, needs get the flat fee's worth first, in order,
-  and then the rest get the smallest part that's allowed, in order. Each gets all that's left for it
-  that a transfer could carry without the lower ranks. One that gets anything has at least any fraction
-  that all those of its rank could have. Apart from a few cents, it never goes short because another of
-  its rank has a larger fraction. With the search cut short, shares may be less even and a part may miss
-  its ride, but lower needs still don't change them.
-- **That `round_to` changes nothing but the rounding.** Generated budgets are planned with and without
-  it, and every request gets the same on the same payday. A model says which transfers are rounded when
-  she can't afford them all.
-- **The printed plan.** The command is proved to print the report of the plan for the budget that it
-  read, but the report's figures aren't proved. Tests read generated plans back from their text, with
-  currencies of 0 to 3 decimals, and expect every figure, name and date of the plan and its offers.
-- **Reading the file,** for each mix of decimals. The proofs start from the budget that was read.
+- Bills are decided in order of priority, before any flexible need, and nothing that's decided later
+  changes what a bill gets.
+- A bill is funded if she could pay it and the funded bills ahead of it, sending each on the last payday
+  that's in time. That it's also funded when it only fits by sending something early is only tested.
+
+Rounding:
+
+- Rounding takes nothing from a transfer, and changes no request's amount or date. That `round_to` has
+  no effect on the planning before it is only tested.
+- An extra is less than `round_to`, and makes the transfer a multiple of it. A household without
+  `round_to` gets no extra.
+- A transfer goes unrounded only if rounding it would cost more than she holds on that payday or a later
+  one, or if the round sum or its price is too large for an amount.
+
+Offers:
+
+- An offer is for exactly what the request lacks, and she could pay for all the offers together.
+- A request that falls short gets one offer, if any later date will do. It's for the earliest arrival
+  that the leftovers allow, after the offers ahead of it. The rest of a need has to join a transfer if
+  it's worth less than the flat fee, and a repeat of a need has to arrive before the next is due.
+- An offer has no flat fee exactly when the plan, or an offer ahead of it, already sends to its
+  household on that payday. It then names a request in that transfer.
+
+Repeats:
+
+- `repeats_of` gives the whole series with the right dates, and fails only if there would be none or
+  more than 120. Each repeat has the request's terms, and its period's `days_early` if it gave none.
+- Every rule here holds for each repeat.
+
+### Only tested
+
+- **That the plan sends all it can, for the least in fees.** Unless the search says that it was cut
+  short, a bill is unmet only if it can't be paid with those ahead of it, and no other transfers cost
+  less before rounding up. Plans are compared with slow models that try every choice, on budgets of up
+  to 52 paydays, 4 households and 40 requests, and on a few months of repeats. The models also put each
+  request in the last transfer that's in time for it. That can cost a few cents, so a bill that would
+  fit to the cent can be shown as unmet, with no warning.
+- **The warning of a search that was cut short.** It's proved that the command ends with the warning if
+  a search reports that it gave up with nothing found, or that it may have missed lower fees for the
+  final plan. That the search reports truthfully is only tested.
+- **That even a narrow search funds a bill which her leftovers cover** when it's decided, with three
+  cents to spare.
+- **What flexible needs get, and that a higher rank comes first.** Within a rank, needs get the flat
+  fee's worth first, in order, and then the others get the smallest part that's allowed. Each then gets
+  all that could reach it without riding with a lower rank. Shares are even, apart from a few cents, as
+  far as due dates and fees allow. It's proved only that each step which raises needs together gives
+  them the same fraction, unless one already had more. If the search is cut short, shares may be less
+  even and a small part may miss its ride, but lower ranks still don't change them.
+- **Which transfers are rounded** when she can't afford to round them all.
+- **Reading the file,** for each mix of decimals.
+- **The printed plan.** Tests read generated plans back from their text, with currencies of 0 to 3
+  decimals, and expect every figure, name and date. It's proved only that the text which the command
+  prints is the report for the budget that it read.
 - **That sendhome.stet passes a caller's arguments and answers on** unchanged.
 
-Overflow and indexes are checked at run time where they aren't proved, and the proofs don't cover a call
-that panics or never ends. The plan's rules on money and deadlines hold because every change that the
-planner proposes is checked first. That check is proved to accept just the changes that keep them.
+The rules on money and deadlines hold because every change that the planner proposes is checked first,
+and that check is proved to accept exactly the changes that keep them. It isn't proved that a call never
+panics or always ends. Overflow and indexes are checked at run time where they aren't proved.

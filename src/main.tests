@@ -121,6 +121,15 @@ test "an until before the due date is a mistake in the budget" with scenarios {
   })
 }
 
+test "a payday that's listed twice is a mistake in the budget" with scenarios {
+  with_tool(() => {
+    outcome = run_command("", input: case_file("payday_twice.json"))
+    expect outcome.exit_code == 1 and outcome.stdout == "" and outcome.stderr.contains("2027-01-15")
+  })
+}
+
+test "two different wages on one date are added up" with scenarios { expect_case("two_wages") }
+
 test "a bad budget exits with 1, and a bad command line with 2" with scenarios {
   with_tool(() => {
     expect run_command("", input: family.replace("1100", "2000")) == CommandResult {

@@ -25,6 +25,39 @@ test "paydays are sorted, and those on one date are added up" {
     == [payday(1, 150_125, keep: 70_000), payday(15, 230_000, keep: 81_000)]
 }
 
+// Few values, so that entries often match in some fields, or in all.
+type Few = Int where 0 <= it <= 2
+data Wage { day: Few, spare: Few, keep: Few }
+
+// The same figure is written in another way at each position.
+fn with_wages(wages: [Wage]) -> Text {
+  entries = List.filled_by(wages.size, at => {
+    (wage, ending) = (wages[at], ["", ".0", "e0"][at % 3])
+    (pay, keep) = ("{wage.spare + wage.keep}{ending}", "{wage.keep}{ending}")
+    "\{\"date\": \"{day(1 + wage.day)}\", \"pay\": {pay}, \"keep\": {keep}}"
+  })
+
+  `{"currency": "JPY", "households": [], "requests": [], "paydays": [` + entries.join(", ") + "]}"
+}
+
+test "each wage counts once, and a budget is refused just when one is listed again" (
+  wages: List<Wage>,
+) {
+  doubled = wages.filter(wage => wages.count(other => other == wage) > 1)
+  budget = read(with_wages(wages)) catch e {
+    expect doubled.any(wage => e.message.contains("{day(1 + wage.day)}"))
+    return
+  }
+
+  expect doubled.is_empty()
+  for on in 0..=2 {
+    entered = wages.filter(wage => wage.day == on)
+    found = budget.paydays.filter(each => each.date == day(1 + on))
+    expect found.sum(each => each.pay) == entered.sum(wage => wage.spare + wage.keep)
+    expect found.sum(each => each.keep) == entered.sum(wage => wage.keep)
+  }
+}
+
 test "a request finds its household whatever the case of its name" {
   expect read(sample).requests == [
     Request {

@@ -81,6 +81,6 @@
 - An offer joins the transfer that the plan, or an offer ahead of it, makes to its household on that
   payday, and then has no flat fee. Its exchange and percent fee are rounded up by themselves. If she
   drops the offer that it joins, it needs the flat fee that she saved there.
-- In a file, paydays may be in any order, and those on one date are added up.
+- In a file, paydays may be in any order.
 - In a file, a household's name matches whatever its case and the spaces around it. An amount with
   more decimals than its currency has is refused, and so is a field that isn't known.

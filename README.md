@@ -49,7 +49,7 @@ The command reads JSON from a file or standard input, as in [examples/family.jso
 |-|-|
 | `currency` | The ISO code of her wages' currency |
 | `rates` | For each other currency, how much of it 1 of hers buys |
-| `paydays` | Each has a `date`, the `pay`, and what she'll `keep` to live on. If `keep` is more than `pay`, earlier paydays cover it. Enter savings as a payday |
+| `paydays` | Each has a `date`, the `pay`, and what she'll `keep` to live on. If `keep` is more than `pay`, earlier paydays cover it. Enter savings as a payday. Paydays on one date are added up, but two with the same `date`, `pay` and `keep` are a mistake in the budget, so enter two equal wages as one |
 | `households` | Each has a `name` and a `currency`. It may have a `flat_fee` (in her currency) and a `percent_fee`, both paid on top of each transfer, and `days_to_arrive`. Those are 0 if left out. It may also have `round_to` |
 | `requests` | Each has a `name`, a `household`, a `kind` (`bill` or `flexible`), a `rank` (1 is highest), an `amount` in the household's currency, and a `due` date. It may have `every` with `until`, and `days_early` |
 

@@ -79,12 +79,17 @@ pub fn read(source: [u8]) -> Budget fails Invalid {
   }
 }
 
-// Sorts the paydays, and adds up those on one date, as when she has two jobs.
+// Sorts the paydays, and adds up those on one date, as when she has two jobs. Two that are just the
+// same are taken for a slip, since counting both would spend what she lives on.
 fn read_paydays(entries: [PaydayEntry], wages: Currency) -> List<Payday> {
-  var by_date = Map<Date, Payday>()
+  var by_date = Map<Date, Payday>(), seen = Set<PaydayEntry>()
   for entry in entries {
-    edit payday = by_date.get_or_insert(entry.date, Payday { date: entry.date, pay: 0, keep: 0 })
     place = "the payday on {entry.date}"
+    if not seen.add(entry) {
+      fail Invalid { message: "{place} is listed twice; enter two equal wages as one" }
+    }
+
+    edit payday = by_date.get_or_insert(entry.date, Payday { date: entry.date, pay: 0, keep: 0 })
     payday.pay = in_range(payday.pay + smallest_units(entry.pay, wages, place), place)
     payday.keep = in_range(payday.keep + smallest_units(entry.keep, wages, place), place)
   }

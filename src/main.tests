@@ -104,6 +104,10 @@ test "an offer isn't rounded, and comes from what the rounding leaves" with scen
   expect_case("round_before_offers")
 }
 
+test "a transfer that she can't afford to round up says so" with scenarios {
+  expect_case("not_rounded_up")
+}
+
 test "a round_to of zero, or with too many decimals, is a mistake in the budget" with scenarios {
   with_tool(() => {
     outcome =

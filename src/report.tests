@@ -76,10 +76,16 @@ fn Page.instructions(edit self, budget: Budget) -> Instructions {
         budget.households.find_where(home => home.name == name) else panic("who is {name}?")
       currency = budget.households[household].currency
       expect code == currency.code
-      (purposes, ending) = rest.cut_text(", plus ")
+
+      // She's warned just when the counter can't pay the sum in notes.
+      (delivers, before_warning) = (units(amount, currency), rest.strip_suffix(", not rounded up"))
+      is_round = delivers % (budget.households[household].round_to else 1) == 0
+      expect (before_warning is none) == is_round
+
+      (purposes, ending) = (before_warning else rest).cut_text(", plus ")
       transfers.push(Transfer {
         household,
-        delivers: units(amount, currency),
+        delivers,
         price: price(sent, fee, wages),
         extra: if ending is some(words) { extra(words, currency) } else { 0 },
       })

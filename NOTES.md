@@ -1,13 +1,5 @@
 # Notes
 
-## Open question
-
-- What should happen when she can't afford to round a transfer up? The ticket says that each one is
-  rounded, and that each request gets what it would without `round_to`. With too little left over, both
-  together would touch what she keeps, and rule 1 outranks them. So that transfer goes unrounded, and
-  its Send line just has no extra. This is common when a flexible need gets only a part, since that
-  takes all that's left. Should such a need get a little less instead, to make the sum round?
-
 ## Rules that must always hold
 
 1. What I keep for myself is never touched, on any payday, and I never send money before I've earned it.

@@ -77,8 +77,9 @@ currency, such as 100, and each transfer there is rounded up, as a whole, to del
 
 What she sends and the percent fee are reckoned from the round sum. The extra is a gift, so each request
 gets the same amount on the same date as it would without `round_to`. It's paid for from her leftovers,
-earlier paydays first, and **a transfer that they can't cover goes unrounded.** That's usual when a
-flexible need takes all that she has. Offers aren't rounded, and come from what the rounding leaves.
+earlier paydays first, and **a transfer that they can't cover goes unrounded.** Its line then ends
+with `, not rounded up`, and no request gets less to make it round. That's usual when a flexible need
+takes all that she has. Offers aren't rounded, and come from what the rounding leaves.
 
 The command exits with 0 for a plan, even one with unmet requests, 1 for a mistake in the budget, 2 for a bad
 command line or an unreadable file, and 3 if the output was lost.
@@ -197,8 +198,8 @@ Repeats:
 - **Which transfers are rounded** when she can't afford to round them all.
 - **Reading the file,** for each mix of decimals.
 - **The printed plan.** Tests read generated plans back from their text, with currencies of 0 to 3
-  decimals, and expect every figure, name and date. It's proved only that the text which the command
-  prints is the report for the budget that it read.
+  decimals, and expect every figure, name and date, and each `not rounded up`. It's proved only that the
+  text which the command prints is the report for the budget that it read.
 - **That sendhome.stet passes a caller's arguments and answers on** unchanged.
 
 The rules on money and deadlines hold because every change that the planner proposes is checked first,

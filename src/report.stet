@@ -39,6 +39,8 @@ fn instruction(plan: Plan, payday: Size, transfer: Transfer) -> Text {
       + "{household.currency.show(transfer.delivers)} for {purposes.join(", ")}"
   if transfer.extra > 0 {
     line += ", plus {household.currency.show(transfer.extra)} to round up"
+  } else if household.round_to is some(step) and transfer.delivers % step != 0 {
+    line += ", not rounded up"
   }
 
   line

@@ -74,6 +74,10 @@ test "money goes early to save a fee only within its days_early" with scenarios 
   expect_case("days_early")
 }
 
+test "with no flat fee to save, money doesn't go early to save a cent" with scenarios {
+  expect_case("no_flat_fee")
+}
+
 test "each month's rent goes in its own month, and is named with its date" with scenarios {
   expect_case("monthly_rent")
 }

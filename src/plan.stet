@@ -28,6 +28,7 @@ spec fn honors(promise: Promise, request: Request, budget: Budget) -> Bool {
     and promise.payday < budget.paydays.size
     and arrival(budget, promise) <= request.due.day_number()
     and waits_long_enough(promise, request, budget)
+    and is_early_only_for_a_flat_fee(promise, request, budget)
     and promise.amount <= request.amount
     and is_worth_telling(promise, request, budget)
     and if request.kind == :bill { promise.amount == request.amount }
@@ -40,6 +41,14 @@ spec fn waits_long_enough(promise: Promise, request: Request, budget: Budget) ->
   allowed = request.days_early else return true
   request.due.day_number() - arrival(budget, promise) <= allowed
     or every later in promise.payday + 1..budget.paydays.size { not budget.reaches(later, request) }
+}
+
+// Money for a household with no flat fee leaves on the last payday that's in time.
+spec fn is_early_only_for_a_flat_fee(promise: Promise, request: Request, budget: Budget) -> Bool {
+  require promise.household < budget.households.size
+
+  budget.households[promise.household].tariff.flat_fee > 0
+    or promise.payday == budget.last_payday(request)
 }
 
 // It's all that was asked for, or is worth at least 100 of her currency's smallest unit.

@@ -14,7 +14,8 @@
 9. No money arrives earlier than its request allows, unless no later payday is in time for it.
 10. Every rule that holds for a request holds for each repeat.
 11. Rounding never takes anything from a transfer, and always adds less than `round_to`.
-12. A budget without `round_to` gets the plan that it got before there was such a field.
+12. `round_to` has no say in what a request gets, or when.
+13. Money for a household with no flat fee leaves on the last payday that's in time.
 
 ## Other rules
 

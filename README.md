@@ -30,7 +30,9 @@ Rosa
    never travels alone, but can ride with a bill or a larger part to the same household. No part is
    worth less than 100 of her currency's smallest unit, such as 1.00 USD.
 4. Transfers to one household are combined to cost the least, without sending anything earlier than
-   its request allows.
+   its request allows. For a household with no flat fee, each request goes on the last payday that's in
+   time for it. Cents are rounded up once for each transfer, so that can leave a share a little smaller,
+   or lose a bill that would just have fitted.
 5. A transfer to a household with a `round_to` is rounded up, if the leftovers can pay for that.
 6. Whatever falls short gets a later date, if the leftovers can cover it. That's only an offer: the
    money stays in her leftovers. If that payday has a transfer to the household, the offer joins it.
@@ -138,6 +140,7 @@ Money:
 - A flexible need is never sent late, or given more than it asked for. Any part of it is worth at least
   100 of her currency's smallest unit. How much it gets is only tested.
 - No money arrives earlier than its request allows, unless no later payday is in time for it.
+- Money for a household with no flat fee leaves on the last payday that's in time for it.
 - A household gets at most one transfer on a payday. It delivers what its requests were promised, plus
   any extra from rounding, at that household's rate and fees.
 - She never pays a flat fee to send less than it's worth, unless that transfer gives someone all that

@@ -157,13 +157,15 @@ pub fn Budget.last_chance(self, request: Request) -> Size? {
   none
 }
 
-// The last payday that's in time for a request is never too early for it.
+// The last payday that's in time for a request is never too early for it. Any other is, if there's
+// no flat fee to save.
 pub fn Budget.is_too_early(self, payday: Size, request: Request) -> Bool {
   require payday < @paydays.size, request.household < @households.size
 
-  days_early = request.days_early else return false
-  @arrival_day(payday, request.household) + days_early < request.due.day_number()
-    and payday < (@last_chance(request) else 0)
+  should_wait = @households[request.household].tariff.flat_fee == 0
+    or request.days_early is some(days)
+      and @arrival_day(payday, request.household) + days < request.due.day_number()
+  should_wait and payday + 1 < @paydays.size and @is_in_time(payday + 1, request)
 }
 
 // Returns the first payday that isn't too early for the request.

@@ -153,12 +153,13 @@ pub fn arrives_in_time(budget: Budget, request: Int, on: Int) -> Bool {
     >= budget.households[asked.household].days_to_arrive
 }
 
-// It arrives within the days that the request allows. If no payday's transfer would, it goes on the
-// last that's in time.
+// It arrives within the days that the request allows. If no payday's transfer would, or its
+// household has no flat fee, it goes on the last that's in time.
 pub fn may_go_on(budget: Budget, request: Int, on: Int) -> Bool {
-  if arrives_within_its_days(budget, request, on) { return true }
+  has_fee = budget.households[budget.requests[request].household].tariff.flat_fee > 0
+  if has_fee and arrives_within_its_days(budget, request, on) { return true }
   paydays = List.filled_by(budget.paydays.size, at => Int(at))
-  not paydays.any(other => arrives_within_its_days(budget, request, other))
+  not (has_fee and paydays.any(other => arrives_within_its_days(budget, request, other)))
     and paydays.filter(other => arrives_in_time(budget, request, other)).last() == on
 }
 

@@ -80,7 +80,7 @@ test "money that's too early is refused, unless no later payday is in time" {
   var plan = Plan.empty(
     budget_of(
       [payday(1, 100), payday(8, 100), payday(15, 100), payday(22, 100)],
-      [home(days_to_arrive: 2)],
+      [home(5, days_to_arrive: 2)],
       [at_most_early(10, bill(30, due: 20)), at_most_early(0, bill(30, due: 20))],
     )
   )

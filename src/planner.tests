@@ -224,6 +224,16 @@ test "a small part can't ride too early, and nor can a bill leave too early to c
     == [:in_full(day(8)), :no_money]
 }
 
+// Together the two would cost 2 cents. Apart, each is rounded up, and they cost 3.
+test "with no flat fee a request waits, even if the cent loses a bill or makes a share smaller" {
+  var household = home()
+  household.tariff.rate = Rate { sent: 1, received: 10 }
+  expect answers([payday(1, 2), payday(8, 0)], [household], [bill(5, due: 1), bill(15, due: 8)])
+    == [:in_full(day(1)), :no_money]
+  expect answers([payday(1, 201), payday(8, 0)], [household], [bill(5, due: 1), need(9000, due: 8)])
+    == [:in_full(day(1)), :in_part(2000, day(8))]
+}
+
 // What each transfer delivers, and how much of that is extra.
 fn delivered(paydays: [Payday], households: [Household], requests: [Request]) -> List<(Int, Int)> {
   make_plan(budget_of(paydays, households, requests)).plan.statements
@@ -366,6 +376,15 @@ test "a narrow search finds the same, or else says that it was cut short" (seed:
       proposal = make_plan(budget, width)
       if proposal.is_exhaustive { expect_the_best(proposal.plan) }
     }
+  }
+}
+
+test "the plan is still the best when a household has no flat fee" (seed: u64) {
+  for budget in [years.year_budget(seed), years.repeating_budget(seed)] {
+    var households = copy budget.households
+    households[0].tariff.flat_fee = 0
+    free = budget_of(budget.paydays, households, budget.requests)
+    expect_the_best(make_plan(free, years.exhaustive_width).plan)
   }
 }
 

@@ -124,7 +124,8 @@ fn due_by_last_payday(budget: Budget, amounts: [Int]) -> List<List<Int>> {
 fn opening_paydays(budget: Budget, amounts: [Int]) -> List<List<Int>> {
   var opens = List.filled(budget.households.size, List.filled(budget.paydays.size, 0))
   for at, request in budget.requests {
-    if amounts[at] == 0 or request.days_early is none { continue }
+    has_fee = budget.households[request.household].tariff.flat_fee > 0
+    if amounts[at] == 0 or has_fee and request.days_early is none { continue }
     last = last_payday(budget, at) else continue
     var first = last
     while first > 0 and model.may_go_on(budget, at, first - 1) { first -= 1 }

@@ -50,6 +50,14 @@ test "a need has a transfer of its own only for its least amount" with scenarios
   expect_case(each("one_cent_short_of_a_transfer", "just_enough_for_a_transfer"))
 }
 
+test "what she still holds goes to a short need, in a lower rank's transfer" with scenarios {
+  expect_case(each("held_for_medicine", "held_for_food"))
+}
+
+test "it goes by rank, and before rounding" with scenarios { expect_case("held_by_rank") }
+
+test "it stays with her if it's less than 1.00" with scenarios { expect_case("held_crumb") }
+
 test "a remainder that's worth less than the fee waits for a transfer to join" with scenarios {
   expect_case("remainder_joins")
 }

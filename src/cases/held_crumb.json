@@ -1,0 +1,14 @@
+{
+  "currency": "USD",
+  "rates": {"PHP": 50},
+  "paydays": [
+    {"date": "2027-01-15", "pay": 930.99, "keep": 900}
+  ],
+  "households": [
+    {"name": "Nanay", "currency": "PHP", "flat_fee": 25, "days_to_arrive": 2}
+  ],
+  "requests": [
+    {"name": "Medicine", "household": "Nanay", "kind": "flexible", "rank": 1, "amount": 2000, "due": "2027-01-20"},
+    {"name": "Phone", "household": "Nanay", "kind": "flexible", "rank": 9, "amount": 250, "due": "2027-01-20"}
+  ]
+}

@@ -45,6 +45,24 @@ pub fn small_budget(seed: u64) -> Budget {
   budget_of(paydays, households, requests)
 }
 
+// Fees take most of her money, and the lower a need's rank, the less it asks for. So a low one can
+// often have a transfer that a high one couldn't afford.
+pub fn costly_budget(seed: u64) -> Budget {
+  var rng = random.new(seed), requests = List<Request>()
+  paydays = List.filled_by(1 + rng.below(3), week => payday(1 + 7 * week, 20_00 + rng.below(40_00)))
+  households = List.filled_by(1 + rng.below(2), _ => home(20_00 + rng.below(10_00)))
+  for _ in 0..3 + rng.below(6) {
+    (rank, household) = (1 + rng.below(3), rng.below(households.size))
+    (amount, due) = (1 + rng.below([90_00, 50_00, 6_00][rank - 1]), 1 + rng.below(7 * paydays.size))
+    requests.push(
+      if rng.below(8) == 0 { bill(amount, due, rank, household) } else { need(amount, due, rank, household) }
+    )
+  }
+
+  if rng.below(2) == 0 { limit_early_money(edit requests, 15, edit rng) }
+  budget_of(paydays, households, requests)
+}
+
 // Gives about half of the requests a `days_early` that's less than `days`.
 pub fn limit_early_money(edit requests: List<Request>, days: Int, edit rng: random.Rng) {
   for edit request in requests {
@@ -74,6 +92,23 @@ pub fn round_sums(budget: Budget, take sums: List<List<Int>>) -> List<List<Int>>
   }
 
   sums
+}
+
+// Whether she can send these amounts with no transfers but those in `sums`, each in the last one
+// that's in time for it.
+pub fn fits_in_transfers(budget: Budget, sums: [List<Int>], amounts: [Int]) -> Bool {
+  var new_sums = List.filled(sums.size, List.filled(budget.households.size, 0))
+  for at, request in budget.requests {
+    if amounts[at] == 0 { continue }
+    on = List
+      .filled_by(sums.size, on => Int(on))
+      .find_last_where(on => sums[on][request.household] > 0 and arrives_in_time(budget, at, on))
+      else return false
+    if not may_go_on(budget, at, on) { return false }
+    new_sums[on][request.household] += amounts[at]
+  }
+
+  not has_crumb(budget, amounts) and holdings(budget, new_sums).all(held => held >= 0)
 }
 
 // What she holds after each payday, if she sends these sums.

@@ -2,7 +2,7 @@ import ./budget { Household, Payday, Request }
 import ./model
 import ./money { Rate, max_amount }
 import ./plan { Answer }
-import ./samples { at_most_early, bill, budget_of, day, home, need, payday, rounding_to }
+import ./samples { amounts_sent, at_most_early, bill, budget_of, day, home, need, payday, rounding_to, sums_sent }
 import ./years
 
 fn answers(paydays: [Payday], households: [Household], requests: [Request]) -> List<Answer> {
@@ -293,10 +293,6 @@ test "a transfer stays as it is if the round sum or its price is too large for a
   expect delivered(paydays, [household], [bill(max_amount, due: 1)]) == [(max_amount, 0)]
 }
 
-fn amounts_sent(plan: Plan) -> List<Int> {
-  plan.promises.map(promise => Int(promise?.amount else 0))
-}
-
 // Each generated test takes this many budgets from its seed, since close calls are rare.
 const budgets_per_seed: u64 = 10
 
@@ -438,15 +434,6 @@ test "money leaves as late as its transfer can, in the last transfer that's in t
       expect cannot_wait
     }
   }
-}
-
-// For each payday and household, what its transfer delivers, or 0.
-fn sums_sent(plan: Plan) -> List<List<Int>> {
-  plan.statements.map(statement => {
-    var sums = List.filled(plan.budget.households.size, 0)
-    for transfer in statement.transfers { sums[transfer.household] = transfer.delivers }
-    sums
-  })
 }
 
 test "rounding changes no request's amount or date, and is done wherever she can afford it" (

@@ -1,7 +1,9 @@
-// Short ways to write budgets in tests. Dates are days of January 2027, and may run past its end.
+// Short ways to write budgets and read plans in tests. Dates are days of January 2027, and may run
+// past its end.
 import time { Date }
 import ./budget { Budget, Household, Payday, Request }
 import ./money { Currency, Rate, Tariff }
+import ./plan { Plan }
 
 pub fn day(number: Int) -> Date {
   Date { year: 2027, month: 1, day: 1 }.plus_days(number - 1) else panic("a day is near 2027")
@@ -37,4 +39,17 @@ pub fn at_most_early(days: u16, request: Request) -> Request {
 
 pub fn budget_of(paydays: [Payday], households: [Household], requests: [Request]) -> Budget {
   Budget.new(Currency { code: "USD" }, copy paydays, copy households, copy requests)
+}
+
+pub fn amounts_sent(plan: Plan) -> List<Int> {
+  plan.promises.map(promise => Int(promise?.amount else 0))
+}
+
+// For each payday and household, what its transfer delivers, or 0.
+pub fn sums_sent(plan: Plan) -> List<List<Int>> {
+  plan.statements.map(statement => {
+    var sums = List.filled(plan.budget.households.size, 0)
+    for transfer in statement.transfers { sums[transfer.household] = transfer.delivers }
+    sums
+  })
 }

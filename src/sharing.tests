@@ -2,6 +2,7 @@
 import ./budget { Request }
 import ./model
 import ./planner
+import ./samples { amounts_sent, sums_sent }
 import ./years
 
 // The plan's amounts without the flexible needs that rank below this one.
@@ -183,4 +184,28 @@ fn amounts_above_rank_2(plan: Plan) -> List<Int> {
   }
 
   amounts
+}
+
+// Budgets of every kind in which needs fall short.
+fn short_budgets(seed: u64) -> List<Budget> {
+  List.filled_by(10, offset => model.costly_budget(seed +% u64(offset))) + [
+    crowded(model.small_budget(seed)),
+    crowded(years.year_budget(seed)),
+    years.repeating_budget(seed),
+  ]
+}
+
+test "she holds nothing that a short need could have in a transfer that's going anyway" (
+  seed: u64,
+) {
+  width = each(1, planner.default_width)
+  for budget in short_budgets(seed) {
+    plan = planner.make_plan(budget, width).plan
+    for need, request in budget.requests {
+      var amounts = amounts_sent(plan)
+      if request.kind != :flexible or amounts[need] == request.amount { continue }
+      amounts[need] = max(amounts[need] + 1, model.smallest_part(budget, need))
+      expect not model.fits_in_transfers(budget, sums_sent(plan), amounts)
+    }
+  }
 }

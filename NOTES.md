@@ -16,6 +16,7 @@
 11. Rounding never takes anything from a transfer, and always adds less than `round_to`.
 12. `round_to` has no say in what a request gets, or when.
 13. Money for a household with no flat fee leaves on the last payday that's in time.
+14. Before rounding, I never hold money that a short need could have in a transfer that's going anyway.
 
 ## Other rules
 
@@ -29,13 +30,15 @@
 - Its *least amount* is the same, but reckoned from the household's flat fee if that's more than 100.
   Needs of one rank each get their least amount first, in the same order as bills.
   One that was refused still gets it if a later one frees the money, by carrying a small part.
-- A need that can't have its least amount gets a *small part*, if that can ride in a transfer to its
+- In its rank's turn, a need that can't have its least amount gets a *small part*, if that can ride in a transfer to its
   household with a bill, or with a need of its own or a higher rank that has its least amount.
   Transfers are rearranged to let it ride. It shares evenly with its rank, as far as such a transfer
   allows, before any lower rank gets anything. What can't be split evenly goes in the same order.
 - If there isn't enough for each of those needs to have its smallest part, they get it in that order too.
 - Every transfer carries a request that gets its least amount or more. Once a small part's amount is
   settled, that request may be one of a lower rank.
+- What she still holds after every rank's turn is shared in the same way, but changes no transfer's
+  payday and adds none. A need can have it only in the last transfer that's in time for it.
 - A flexible need can get a smaller fraction than others of its rank if it's due sooner, or if sending
   it more would take another transfer whose fee she can't afford. The others share the rest evenly.
 - Money that arrives on the due date is in time. Weekends and holidays aren't counted apart.

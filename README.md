@@ -33,8 +33,11 @@ Rosa
    its request allows. For a household with no flat fee, each request goes on the last payday that's in
    time for it. Cents are rounded up once for each transfer, so that can leave a share a little smaller,
    or lose a bill that would just have fitted.
-5. A transfer to a household with a `round_to` is rounded up, if the leftovers can pay for that.
-6. Whatever falls short gets a later date, if the leftovers can cover it. That's only an offer: the
+5. What she still holds goes to the flexible needs that fall short, by rank, and shared as in step 3.
+   It travels only in transfers that are going anyway, whatever the ranks in them, and no request gets
+   less. So a lower rank's transfer may add to a higher need.
+6. A transfer to a household with a `round_to` is rounded up, if the leftovers can pay for that.
+7. Whatever falls short gets a later date, if the leftovers can cover it. That's only an offer: the
    money stays in her leftovers. If that payday has a transfer to the household, the offer joins it.
    The rest of a need is offered only that way if it's worth less than the flat fee. A repeat of a
    flexible need is offered only a date before the next one is due.
@@ -183,7 +186,7 @@ Repeats:
 
 - **That the plan sends all it can, for the least in fees.** Unless the search says that it was cut
   short, a bill is unmet only if it can't be paid with those ahead of it, and no other transfers cost
-  less before rounding up. Plans are compared with slow models that try every choice, on budgets of up
+  less for what steps 2 and 3 give. Plans are compared with slow models that try every choice, on budgets of up
   to 52 paydays, 4 households and 40 requests, and on a few months of repeats. The models also put each
   request in the last transfer that's in time for it. That can cost a few cents, so a bill that would
   fit to the cent can be shown as unmet, with no warning.
@@ -197,7 +200,9 @@ Repeats:
   all that could reach it without riding with a lower rank. Shares are even, apart from a few cents, as
   far as due dates and fees allow. It's proved only that each step which raises needs together gives
   them the same fraction, unless one already had more. If the search is cut short, shares may be less
-  even and a small part may miss its ride, but lower ranks still don't change them.
+  even and a small part may miss its ride, but lower ranks still take nothing from them.
+- **That she holds nothing which a short need could have** in the last transfer that's in time for it,
+  before rounding and at any width. So is how that money is shared out, in step 5.
 - **Which transfers are rounded** when she can't afford to round them all.
 - **Reading the file,** for each mix of decimals.
 - **The printed plan.** Tests read generated plans back from their text, with currencies of 0 to 3

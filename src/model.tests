@@ -50,12 +50,25 @@ pub fn small_budget(seed: u64) -> Budget {
 pub fn costly_budget(seed: u64) -> Budget {
   var rng = random.new(seed), requests = List<Request>()
   paydays = List.filled_by(1 + rng.below(3), week => payday(1 + 7 * week, 20_00 + rng.below(40_00)))
-  households = List.filled_by(1 + rng.below(2), _ => home(20_00 + rng.below(10_00)))
+  households = List.filled_by(1 + rng.below(2), _ => {
+    var household = home(20_00 + rng.below(10_00))
+    if rng.below(2) == 0 {
+      household.tariff.rate = Rate { sent: 2 + rng.below(3), received: 2 + rng.below(3) }
+      household.tariff.percent_fee = rng.below(2000)
+    }
+
+    household
+  })
+
   for _ in 0..3 + rng.below(6) {
     (rank, household) = (1 + rng.below(3), rng.below(households.size))
     (amount, due) = (1 + rng.below([90_00, 50_00, 6_00][rank - 1]), 1 + rng.below(7 * paydays.size))
     requests.push(
-      if rng.below(8) == 0 { bill(amount, due, rank, household) } else { need(amount, due, rank, household) }
+      if rng.below(8) == 0 {
+        bill(amount, due, rank, household)
+      } else {
+        need(amount, due, rank, household)
+      }
     )
   }
 
@@ -101,8 +114,8 @@ pub fn fits_in_transfers(budget: Budget, sums: [List<Int>], amounts: [Int]) -> B
   for at, request in budget.requests {
     if amounts[at] == 0 { continue }
     on = List
-      .filled_by(sums.size, on => Int(on))
-      .find_last_where(on => sums[on][request.household] > 0 and arrives_in_time(budget, at, on))
+        .filled_by(sums.size, on => Int(on))
+        .find_last_where(on => sums[on][request.household] > 0 and arrives_in_time(budget, at, on))
       else return false
     if not may_go_on(budget, at, on) { return false }
     new_sums[on][request.household] += amounts[at]

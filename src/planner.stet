@@ -2,7 +2,7 @@
 import ./budget { Budget }
 import ./money { Amount }
 import ./plan { Plan, is_rounded }
-import ./scheduler { Scheduler, amount_of, fits_on_last_paydays, no_search_gave_up }
+import ./scheduler { Routes, Scheduler, amount_of, fits_on_last_paydays, no_search_gave_up }
 import ./search { Width }
 import ./sharing { keeps_bills }
 
@@ -25,24 +25,47 @@ pub fn make_plan(budget: Budget, width: Width = default_width) -> Proposal {
     last search.cheapest_timetable returned finding and finding.is_exhaustive
   }
 
-  var scheduler = Scheduler.new(budget, width)
-  set_aside_for_bills(edit scheduler)
+  var scheduler = take_turns(budget, width)
 
-  spec with_bills = scheduler.plan
-  share_the_rest(edit scheduler)
-  scheduler.cut_fees()
+  // What she still holds goes to the needs that are short, in transfers that are going anyway.
+  spec after_turns = scheduler.plan
+  share_by_rank(edit scheduler, :planned)
 
   // This comes last, so that it has no say in what a request gets, or when.
   var made = scheduler.plan
   made.round_up()
 
-  // Nothing after the bills were decided has changed what any of them gets.
-  prove keeps_bills(made, with_bills)
+  prove keeps_bills(made, after_turns)
   prove every request in 0..budget.requests.size { had_its_chance(made, request) } by {
-    only_those_ahead_matter(made, with_bills, request)
+    only_those_ahead_matter(made, after_turns, request)
   }
 
   Proposal { plan: made, is_exhaustive: scheduler.is_exhaustive }
+}
+
+// Gives the bills their turn and then each rank of needs, and settles which transfers to make.
+pub fn take_turns(budget: Budget, width: Width) -> Scheduler {
+  claim identical(result.plan.budget, budget)
+  claim every request in 0..budget.requests.size { had_its_chance(result.plan, request) }
+  claim if result.is_exhaustive { no_search_gave_up() }
+  claim if result.is_exhaustive {
+    last search.cheapest_timetable returned finding and finding.is_exhaustive
+  }
+
+  var scheduler = Scheduler.new(budget, width)
+  set_aside_for_bills(edit scheduler)
+
+  spec with_bills = scheduler.plan
+  share_by_rank(edit scheduler, :any_found)
+  scheduler.cut_fees()
+
+  // Nothing after the bills were decided has changed what any of them gets.
+  prove keeps_bills(scheduler.plan, with_bills)
+  prove every request in 0..budget.requests.size { had_its_chance(scheduler.plan, request) } by {
+    only_those_ahead_matter(scheduler.plan, with_bills, request)
+  }
+
+  scheduler
 }
 
 // At any width, a bill is unmet only if she couldn't pay it and the funded bills ahead of it, each
@@ -101,7 +124,7 @@ fn set_aside_for_bills(edit scheduler: Scheduler) {
   }
 }
 
-fn share_the_rest(edit scheduler: Scheduler) {
+fn share_by_rank(edit scheduler: Scheduler, routes: Routes) {
   claim keeps_bills(scheduler.plan, old scheduler.plan)
   claim scheduler.owns_up(old scheduler)
 
@@ -110,7 +133,11 @@ fn share_the_rest(edit scheduler: Scheduler) {
   var ranks = needs.map(need => budget.requests[need].rank)
   ranks.dedup()
   for rank in ranks {
-    sharing.share_among(edit scheduler, needs.filter(need => budget.requests[need].rank == rank))
+    sharing.share_among(
+      edit scheduler,
+      routes,
+      needs.filter(need => budget.requests[need].rank == rank),
+    )
   }
 }
 

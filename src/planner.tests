@@ -2,7 +2,9 @@ import ./budget { Household, Payday, Request }
 import ./model
 import ./money { Rate, max_amount }
 import ./plan { Answer }
-import ./samples { amounts_sent, at_most_early, bill, budget_of, day, home, need, payday, rounding_to, sums_sent }
+import ./samples {
+  amounts_sent, at_most_early, bill, budget_of, day, home, need, payday, rounding_to, sums_sent,
+}
 import ./years
 
 fn answers(paydays: [Payday], households: [Household], requests: [Request]) -> List<Answer> {
@@ -191,19 +193,52 @@ test "a need gets its least amount if a later one of its rank frees the money fo
     == [:in_full(day(8)), :in_part(5_00, day(1)), :in_part(9_00, day(1)), :in_full(day(1))]
 }
 
-test "a small part never rests on a lower rank, but may move into a lower rank's transfer" {
+test "a small part may move into a lower rank's transfer, and then gets what's still held" {
   (paydays, homes) = ([payday(1, 128_00), payday(8, 46_00)], [home(25_00)])
   requests = [bill(100_00, due: 1), need(60_00, due: 8), need(10_00, due: 8, rank: 2)]
   expect answers(paydays, homes, requests)
-    == [:in_full(day(1)), :in_part(3_00, day(8)), :in_full(day(8))]
-  expect answers([payday(1, 49_00)], homes, requests[1..]) == [:no_money, :in_full(day(1))]
+    == [:in_full(day(1)), :in_part(14_00, day(8)), :in_full(day(8))]
+  expect answers([payday(1, 49_00)], homes, requests[1..])
+    == [:in_part(14_00, day(1)), :in_full(day(1))]
 }
 
 // For the same fees, the last need and the bill could go on the second payday, without the part.
 test "a small part isn't left alone when a lower rank's transfer could take its bill away" {
   requests = [bill(100_00, due: 15), need(60_00, due: 1), need(1_00, due: 8, rank: 2)]
   expect answers([payday(1, 130_00), payday(8, 40_00), payday(15, 0)], [home(25_00)], requests)
-    == [:in_full(day(15)), :in_part(5_00, day(1)), :in_full(day(1))]
+    == [:in_full(day(15)), :in_part(19_00, day(1)), :in_full(day(1))]
+}
+
+// The last need's transfer, on the second payday, is the only one that she can afford.
+test "what's held goes in no transfer that's too late or too early, or to another household" {
+  (paydays, homes) = ([payday(1, 0), payday(8, 45_00), payday(15, 0)], [home(25_00), home(25_00)])
+  low = need(5_00, due: 8, rank: 2)
+  expect answers(paydays, homes, [at_most_early(7, need(60_00, due: 15)), low])
+    == [:in_part(15_00, day(8)), :in_full(day(8))]
+
+  out_of_reach = each(
+    need(60_00, due: 7),
+    at_most_early(6, need(60_00, due: 15)),
+    need(60_00, due: 8, household: 1),
+  )
+  expect answers(paydays, homes, [out_of_reach, low]) == [:no_money, :in_full(day(8))]
+}
+
+test "what's held is shared evenly within a rank, unless a lean payday needs it" {
+  requests = [need(60_00, due: 1), need(30_00, due: 1), need(5_00, due: 1, rank: 2)]
+  expect answers([payday(1, 45_00)], [home(25_00)], requests)
+    == [:in_part(10_00, day(1)), :in_part(5_00, day(1)), :in_full(day(1))]
+  expect answers([payday(1, 45_00), payday(8, 0, keep: 13_50)], [home(25_00)], requests)
+    == [:in_part(1_50, day(1)), :no_money, :in_full(day(1))]
+}
+
+// The first two needs have 25.00 and 10.00 after their turn, which is 62% and 50%.
+test "what's held goes first to the need of a rank that has the smallest fraction" {
+  requests = [need(40_00, due: 1), need(20_00, due: 8), need(1_00, due: 8, rank: 2)]
+  expect answers([payday(1, 60_00), payday(8, 28_00)], [home(25_00)], requests)
+    == [:in_part(25_00, day(1)), :in_part(12_00, day(8)), :in_full(day(8))]
+  expect answers([payday(1, 60_00), payday(8, 34_00)], [home(25_00)], requests)
+    == [:in_part(28_67, day(1)), :in_part(14_33, day(8)), :in_full(day(8))]
 }
 
 test "a bill is unmet if only a transfer that's too early for it would save the fee" {
@@ -313,10 +348,9 @@ test "a bill is unmet only if no paydays at all could pay it with those ahead of
 test "no other choice of paydays costs less" (seed: u64) {
   for offset in 0..budgets_per_seed {
     budget = model.small_budget(seed +% offset)
-    proposal = make_plan(budget)
-    expect proposal.is_exhaustive
-    expect model.most_left_over(budget, amounts_sent(proposal.plan))
-      == proposal.plan.totals().left_over
+    turns = take_turns(budget, default_width)
+    expect turns.is_exhaustive
+    expect model.most_left_over(budget, amounts_sent(turns.plan)) == turns.plan.totals().left_over
   }
 }
 
@@ -361,16 +395,16 @@ test "over a year, a bill is unmet only if it can't be paid, and no other transf
   seed: u64,
 ) {
   budget = years.year_budget(seed)
-  proposal = make_plan(budget, years.exhaustive_width)
-  expect proposal.is_exhaustive
-  expect_the_best(proposal.plan)
+  turns = take_turns(budget, years.exhaustive_width)
+  expect turns.is_exhaustive
+  expect_the_best(turns.plan)
 }
 
 test "a narrow search finds the same, or else says that it was cut short" (seed: u64) {
   for budget in [years.year_budget(seed), years.repeating_budget(seed), model.small_budget(seed)] {
     for width in [1, 2, 10, default_width] {
-      proposal = make_plan(budget, width)
-      if proposal.is_exhaustive { expect_the_best(proposal.plan) }
+      turns = take_turns(budget, width)
+      if turns.is_exhaustive { expect_the_best(turns.plan) }
     }
   }
 }
@@ -380,7 +414,7 @@ test "the plan is still the best when a household has no flat fee" (seed: u64) {
     var households = copy budget.households
     households[0].tariff.flat_fee = 0
     free = budget_of(budget.paydays, households, budget.requests)
-    expect_the_best(make_plan(free, years.exhaustive_width).plan)
+    expect_the_best(take_turns(free, years.exhaustive_width).plan)
   }
 }
 

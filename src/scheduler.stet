@@ -6,6 +6,9 @@ import ./plan { Plan, is_possible }
 import ./search { Demand, Width }
 import ./timetable { Timetable }
 
+// Which transfers a change may use: only those that the plan already makes, or any that are found.
+pub type Routes = planned | any_found
+
 pub type Scheduler {
   pub readonly plan: Plan,
   pub readonly is_exhaustive: Bool = true,  // No answer has rested on a search that was cut short.
@@ -75,7 +78,12 @@ fn Scheduler.last_chance(self, request: Size) -> Size {
 }
 
 // Changes what the plan sends for one request, if there's a way to afford it.
-pub fn Scheduler.try_amount(edit self, request: Size, amount: Amount) -> Bool {
+pub fn Scheduler.try_amount(
+  edit self,
+  request: Size,
+  amount: Amount,
+  routes: Routes = :any_found,
+) -> Bool {
   require request < @plan.promises.size
   claim identical(@plan.budget, old @plan.budget)
   claim every other in 0..@plan.promises.size {
@@ -89,26 +97,29 @@ pub fn Scheduler.try_amount(edit self, request: Size, amount: Amount) -> Bool {
   claim if result {
     amount_of(@plan.promises[request]) == amount
   } else {
-    not fits_on_last_paydays(@plan.budget, wanted)
+    routes == :planned or not fits_on_last_paydays(@plan.budget, wanted)
   }
 
   var amounts = @amounts()
   amounts[request] = amount
-  @try_amounts(amounts)
+  @try_amounts(amounts, routes)
 }
 
 // Changes the plan to send these amounts, one for each request, if there's a way to afford them.
-pub fn Scheduler.try_amounts(edit self, amounts: [Amount]) -> Bool {
+pub fn Scheduler.try_amounts(edit self, amounts: [Amount], routes: Routes = :any_found) -> Bool {
   require amounts.size == @plan.promises.size
   claim identical(@plan.budget, old @plan.budget)
   claim if result { sends(@plan, amounts) } else { identical(@plan, old @plan) }
-  claim result or not fits_on_last_paydays(@plan.budget, amounts)
+  claim result or routes == :planned or not fits_on_last_paydays(@plan.budget, amounts)
+
+  if amounts == @amounts() { return true }
 
   // First try the transfers that are already planned, and then one more for each changed request.
   // That's quick, and means that a search which is cut short can't refuse what's plainly
   // affordable.
   var timetable = @current_timetable()
   if @try_timetable(amounts, timetable) { return true }
+  if routes == :planned { return false }
 
   for at, request in @plan.budget.requests {
     if amounts[at] == amount_of(@plan.promises[at]) { continue }

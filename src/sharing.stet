@@ -2,39 +2,45 @@
 import ./budget { Budget }
 import ./money { Amount, PositiveAmount }
 import ./plan { Plan }
-import ./scheduler { Scheduler, amount_of }
+import ./scheduler { Routes, Scheduler, amount_of }
 
 // Every need gets the same fraction of what it asked for, as far as the paydays before its due date
 // and the fees allow. `needs` are positions of requests, with the ones that are due first at the
-// front.
-pub fn share_among(edit scheduler: Scheduler, needs: [Size]) {
+// front. None gets less than it has.
+pub fn share_among(edit scheduler: Scheduler, routes: Routes, needs: [Size]) {
   proved require are_flexible(scheduler.plan.budget, needs)
   claim keeps_bills(scheduler.plan, old scheduler.plan)
   claim scheduler.owns_up(old scheduler)
 
-  give_least_amounts(edit scheduler, needs)
+  give_least_amounts(edit scheduler, routes, needs)
 
   // The others start from their smallest parts, in order, if there's a transfer to ride in.
   var admitted = List<Size>()
   for need in needs {
     smallest = scheduler.plan.budget.smallest_part(scheduler.plan.budget.requests[need])
-    if scheduler.plan.promises[need] is not none or scheduler.try_amount(need, smallest) {
+    if scheduler.plan.promises[need] is not none or scheduler.try_amount(need, smallest, routes) {
       admitted.push(need)
     }
   }
 
-  raise_together(edit scheduler, admitted)
+  raise_together(edit scheduler, routes, admitted)
 
   // A search that was cut short may have stopped a need too soon. It gets one more try, before the
   // lower ranks have their turn.
   for need in admitted {
     asked = scheduler.plan.budget.requests[need].amount
-    _ = raise(edit scheduler, [need], from: amount_of(scheduler.plan.promises[need]), top: asked)
+    _ = raise(
+      edit scheduler,
+      routes,
+      [need],
+      from: amount_of(scheduler.plan.promises[need]),
+      top: asked,
+    )
   }
 }
 
 // When money is too short to give everyone their least amount, the first in line get it.
-fn give_least_amounts(edit scheduler: Scheduler, needs: [Size]) {
+fn give_least_amounts(edit scheduler: Scheduler, routes: Routes, needs: [Size]) {
   proved require are_flexible(scheduler.plan.budget, needs)
   claim keeps_bills(scheduler.plan, old scheduler.plan)
   claim scheduler.owns_up(old scheduler)
@@ -42,9 +48,10 @@ fn give_least_amounts(edit scheduler: Scheduler, needs: [Size]) {
   loop {
     var may_free_money = false
     for need in needs {
-      if scheduler.plan.promises[need] is not none { continue }
       request = copy scheduler.plan.budget.requests[need]
-      if scheduler.try_amount(need, scheduler.plan.budget.least_amount(request))
+      least = scheduler.plan.budget.least_amount(request)
+      if amount_of(scheduler.plan.promises[need]) >= least { continue }
+      if scheduler.try_amount(need, least, routes)
           and sends_small_part(scheduler.plan, request.household) {
         may_free_money = true
       }
@@ -67,7 +74,7 @@ fn sends_small_part(plan: Plan, household: Size) -> Bool {
   false
 }
 
-fn raise_together(edit scheduler: Scheduler, needs: [Size]) {
+fn raise_together(edit scheduler: Scheduler, routes: Routes, needs: [Size]) {
   proved require are_flexible(scheduler.plan.budget, needs)
   claim keeps_bills(scheduler.plan, old scheduler.plan)
   claim scheduler.owns_up(old scheduler)
@@ -75,14 +82,14 @@ fn raise_together(edit scheduler: Scheduler, needs: [Size]) {
   top = needs.map(need => scheduler.plan.budget.requests[need].amount).max() else return
   var rising = copy needs, level: Amount = 0
   while not rising.is_empty() {
-    level = raise(edit scheduler, rising, level, top)
+    level = raise(edit scheduler, routes, rising, level, top)
     if level == top { return }
 
     // They can't all have more. Those that can, as by drawing on later paydays, go on together.
     level += 1
     var still_rising = List<Size>()
     for need in rising {
-      if try_level(edit scheduler, [need], level, top) { still_rising.push(need) }
+      if try_level(edit scheduler, routes, [need], level, top) { still_rising.push(need) }
     }
 
     rising = still_rising
@@ -91,7 +98,13 @@ fn raise_together(edit scheduler: Scheduler, needs: [Size]) {
 
 // Raises the needs to the highest level that she can afford, and returns it. At a level, each gets
 // `level / top` of what it asked for.
-fn raise(edit scheduler: Scheduler, needs: [Size], from: Amount, top: PositiveAmount) -> Amount {
+fn raise(
+  edit scheduler: Scheduler,
+  routes: Routes,
+  needs: [Size],
+  from: Amount,
+  top: PositiveAmount,
+) -> Amount {
   proved require are_flexible(scheduler.plan.budget, needs)
   claim keeps_bills(scheduler.plan, old scheduler.plan)
   claim scheduler.owns_up(old scheduler)
@@ -101,11 +114,12 @@ fn raise(edit scheduler: Scheduler, needs: [Size], from: Amount, top: PositiveAm
     identical(scheduler.plan, old scheduler.plan)
   }
 
-  if from >= top or try_level(edit scheduler, needs, top, top) { return top }
+  if from >= top or try_level(edit scheduler, routes, needs, top, top) { return top }
 
   // Often there's only a little more to give, and a refusal takes a whole search. So start small.
   var affordable: Amount = from, stride = 1
-  while affordable + stride < top and try_level(edit scheduler, needs, affordable + stride, top) {
+  while affordable + stride < top
+      and try_level(edit scheduler, routes, needs, affordable + stride, top) {
     invariant if affordable > from {
       is_raised(scheduler.plan, old scheduler.plan, needs, affordable, top)
     } else {
@@ -122,7 +136,7 @@ fn raise(edit scheduler: Scheduler, needs: [Size], from: Amount, top: PositiveAm
     invariant affordable >= from
 
     middle = affordable + (too_high - affordable) / 2
-    if try_level(edit scheduler, needs, middle, top) {
+    if try_level(edit scheduler, routes, needs, middle, top) {
       proof shares_grow(scheduler.plan.budget, affordable, middle, top)
       affordable = middle
     } else {
@@ -133,7 +147,13 @@ fn raise(edit scheduler: Scheduler, needs: [Size], from: Amount, top: PositiveAm
   affordable
 }
 
-fn try_level(edit scheduler: Scheduler, needs: [Size], level: Amount, top: PositiveAmount) -> Bool {
+fn try_level(
+  edit scheduler: Scheduler,
+  routes: Routes,
+  needs: [Size],
+  level: Amount,
+  top: PositiveAmount,
+) -> Bool {
   proved require are_flexible(scheduler.plan.budget, needs)
   claim keeps_bills(scheduler.plan, old scheduler.plan)
   claim scheduler.owns_up(old scheduler)
@@ -156,7 +176,7 @@ fn try_level(edit scheduler: Scheduler, needs: [Size], level: Amount, top: Posit
     amounts[need] = max(amounts[need], share)
   }
 
-  scheduler.try_amounts(amounts)
+  scheduler.try_amounts(amounts, routes)
 }
 
 spec fn share_of(asked: Int, level: Int, top: PositiveAmount) -> Int { asked * level / top }

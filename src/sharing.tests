@@ -52,7 +52,10 @@ fn crowded(budget: Budget) -> Budget {
   Budget.new(budget.currency, budget.paydays, budget.households, requests)
 }
 
-fn planned(budget: Budget) -> Plan { planner.make_plan(budget, years.exhaustive_width).plan }
+// The plan once every rank has had its turn, before what she still holds is shared out.
+fn after_turns(budget: Budget, width: Int = years.exhaustive_width) -> Plan {
+  planner.take_turns(budget, width).plan
+}
 
 // Each need's part can be sent without the lower ranks, and one more unit, its smallest part or
 // its least amount couldn't be.
@@ -75,24 +78,24 @@ test "a flexible need gets all that's left by those ahead of it or beside it" (s
   for offset in 0..u64(10) {
     budget = model.small_budget(seed +% offset)
     for variant in [budget, crowded(budget)] {
-      expect_all_that_is_left(planner.make_plan(variant).plan, model.most_left_over)
+      expect_all_that_is_left(after_turns(variant, planner.default_width), model.most_left_over)
     }
   }
 }
 
 test "so it does over a whole year" (seed: u64) {
-  expect_all_that_is_left(planned(crowded(years.year_budget(seed))), years.most_left_over)
+  expect_all_that_is_left(after_turns(crowded(years.year_budget(seed))), years.most_left_over)
 }
 
 test "and so does each repeat" (seed: u64) {
-  expect_all_that_is_left(planned(years.repeating_budget(seed)), years.most_left_over)
+  expect_all_that_is_left(after_turns(years.repeating_budget(seed)), years.most_left_over)
 }
 
 test "the needs of a rank get their least amounts in order, and then their smallest parts" (
   seed: u64,
 ) {
   for offset in 0..u64(10) {
-    plan = planned(crowded(model.small_budget(seed +% offset)))
+    plan = after_turns(crowded(model.small_budget(seed +% offset)))
     for rank in 1..=2 {
       var amounts = without_lower_ranks(plan, rank - 1)
       expect_in_order(plan, rank, edit amounts, model.least_amount)
@@ -114,7 +117,7 @@ fn expect_in_order(plan: Plan, rank: Int, edit amounts: List<Int>, part: fn(Budg
 
 test "each need gets at least any fraction that its whole rank could have" (seed: u64) {
   for offset in 0..u64(10) {
-    plan = planned(crowded(model.small_budget(seed +% offset)))
+    plan = after_turns(crowded(model.small_budget(seed +% offset)))
     for rank in 1..=2 {
       needs = sharers(plan, rank)
       top = needs.map(need => plan.budget.requests[need].amount).max() else continue
@@ -128,21 +131,26 @@ test "each need gets at least any fraction that its whole rank could have" (seed
   }
 }
 
-// No need could have more if the others of its rank were held to the same fraction as it. The
-// margin is what can't be split evenly: a unit of each need's currency, and a cent for rounding its
-// fee.
-fn expect_no_favorites(plan: Plan, rank: Int) {
-  (budget, needs) = (plan.budget, sharers(plan, rank))
-  uneven = needs.sum(need => {
-    rate = budget.households[budget.requests[need].household].tariff.rate
+// What the need gets, plus what can't be split evenly in its rank: a unit of each need's currency,
+// and a cent for rounding its fee.
+fn beyond_rounding(plan: Plan, need: Int) -> Int {
+  (budget, asked) = (plan.budget, plan.budget.requests[need])
+  uneven = sharers(plan, asked.rank).sum(other => {
+    rate = budget.households[budget.requests[other].household].tariff.rate
     rate.sent.ceil_div(rate.received) + 1
   })
 
+  rate = budget.households[asked.household].tariff.rate
+  amount_of(plan.promises[need]) + (uneven * rate.received).ceil_div(rate.sent)
+}
+
+// No need could have more if the others of its rank were held to the same fraction as it.
+fn expect_no_favorites(plan: Plan, rank: Int) {
+  (budget, needs) = (plan.budget, sharers(plan, rank))
   for need in needs {
     asked = budget.requests[need]
-    rate = budget.households[asked.household].tariff.rate
     var amounts = without_lower_ranks(plan, rank)
-    more = amounts[need] + (uneven * rate.received).ceil_div(rate.sent)
+    more = beyond_rounding(plan, need)
     if more > asked.amount { continue }
     for other in needs {
       amounts[other] = min(amounts[other], share(plan, other, more, asked.amount))
@@ -155,23 +163,28 @@ fn expect_no_favorites(plan: Plan, rank: Int) {
 
 test "no need goes short because another of its rank has a larger fraction" (seed: u64) {
   for budget in [model.small_budget(seed), years.year_budget(seed)] {
-    plan = planned(crowded(budget))
+    plan = after_turns(crowded(budget))
     for rank in 1..=2 { expect_no_favorites(plan, rank) }
   }
 }
 
 test "needs go on rising when another that's due on the same payday can't" {
-  expect_no_favorites(planned(crowded(years.year_without_limits(17770517507418969680))), rank: 2)
+  expect_no_favorites(
+    after_turns(crowded(years.year_without_limits(17770517507418969680))),
+    rank: 2,
+  )
 }
 
 // A narrow search can stop a need too soon, so its second try has to come before the lower ranks.
-test "dropping the lower needs changes no other request's amount, at any width" (seed: u64) {
+test "dropping the lower needs changes nothing that another gets in its turn, at any width" (
+  seed: u64,
+) {
   budget = crowded(years.year_budget(seed))
   requests = budget.requests.filter(request => is_above_rank_2(request))
   higher = Budget.new(budget.currency, budget.paydays, budget.households, requests)
   for width in [1, 2, 10] {
-    expect amounts_above_rank_2(planner.make_plan(budget, width).plan)
-      == amounts_above_rank_2(planner.make_plan(higher, width).plan)
+    expect amounts_above_rank_2(after_turns(budget, width))
+      == amounts_above_rank_2(after_turns(higher, width))
   }
 }
 
@@ -205,6 +218,55 @@ test "she holds nothing that a short need could have in a transfer that's going 
       var amounts = amounts_sent(plan)
       if request.kind != :flexible or amounts[need] == request.amount { continue }
       amounts[need] = max(amounts[need] + 1, model.smallest_part(budget, need))
+      expect not model.fits_in_transfers(budget, sums_sent(plan), amounts)
+    }
+  }
+}
+
+test "what she still holds makes no new transfer, moves no request and takes from none" (
+  seed: u64,
+) {
+  width = each(1, planner.default_width)
+  for budget in short_budgets(seed) {
+    (before, proposal) = (planner.take_turns(budget, width), planner.make_plan(budget, width))
+    expect proposal.is_exhaustive == before.is_exhaustive
+    expect recipients(proposal.plan) == recipients(before.plan)
+    for at, had in before.plan.promises {
+      expect amount_of(proposal.plan.promises[at]) >= amount_of(had)
+      expect had is none or proposal.plan.promises[at]?.payday == had?.payday
+    }
+  }
+}
+
+fn recipients(plan: Plan) -> List<List<Size>> {
+  plan.statements.map(statement => statement.transfers.map(transfer => transfer.household))
+}
+
+test "it goes by rank, and within a rank no need goes short for another's larger fraction" (
+  seed: u64,
+) {
+  for offset in 0..u64(20) {
+    budget = model.costly_budget(seed +% offset)
+    (before, plan) = (amounts_sent(after_turns(budget)), planner.make_plan(budget).plan)
+    for need, asked in budget.requests {
+      if asked.kind != :flexible { continue }
+      var amounts = amounts_sent(plan)
+      for other, request in budget.requests {
+        if request.rank > asked.rank { amounts[other] = before[other] }
+      }
+
+      amounts[need] = max(amounts[need] + 1, model.smallest_part(budget, need))
+      if amounts[need] > asked.amount { continue }
+      expect not model.fits_in_transfers(budget, sums_sent(plan), amounts)
+
+      if plan.promises[need] is none { continue }
+      amounts[need] = beyond_rounding(plan, need)
+      if amounts[need] > asked.amount { continue }
+      for other in sharers(plan, asked.rank).filter(other => other != need) {
+        even = share(plan, other, amounts[need], asked.amount)
+        amounts[other] = min(amounts[other], max(even, before[other]))
+      }
+
       expect not model.fits_in_transfers(budget, sums_sent(plan), amounts)
     }
   }

@@ -17,6 +17,7 @@
 12. `round_to` has no say in what a request gets, or when.
 13. Money for a household with no flat fee leaves on the last payday that's in time.
 14. Before rounding, I never hold money that a short need could have in a transfer that's going anyway.
+15. No need gets less than it would with all lower-ranked needs left out.
 
 ## Other rules
 

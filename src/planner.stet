@@ -2,9 +2,9 @@
 import ./budget { Budget }
 import ./money { Amount }
 import ./plan { Plan, is_rounded }
-import ./scheduler { Routes, Scheduler, amount_of, fits_on_last_paydays, no_search_gave_up }
+import ./scheduler { Scheduler, amount_of, fits_on_last_paydays, no_search_gave_up }
 import ./search { Width }
-import ./sharing { keeps_bills }
+import ./sharing { are_flexible, keeps_bills }
 
 pub const default_width = 500
 
@@ -27,9 +27,8 @@ pub fn make_plan(budget: Budget, width: Width = default_width) -> Proposal {
 
   var scheduler = take_turns(budget, width)
 
-  // What she still holds goes to the needs that are short, in transfers that are going anyway.
   spec after_turns = scheduler.plan
-  share_by_rank(edit scheduler, :planned)
+  share_what_is_held(edit scheduler)
 
   // This comes last, so that it has no say in what a request gets, or when.
   var made = scheduler.plan
@@ -56,7 +55,7 @@ pub fn take_turns(budget: Budget, width: Width) -> Scheduler {
   set_aside_for_bills(edit scheduler)
 
   spec with_bills = scheduler.plan
-  share_by_rank(edit scheduler, :any_found)
+  share_the_rest(edit scheduler)
   scheduler.cut_fees()
 
   // Nothing after the bills were decided has changed what any of them gets.
@@ -124,21 +123,34 @@ fn set_aside_for_bills(edit scheduler: Scheduler) {
   }
 }
 
-fn share_by_rank(edit scheduler: Scheduler, routes: Routes) {
+fn share_the_rest(edit scheduler: Scheduler) {
   claim keeps_bills(scheduler.plan, old scheduler.plan)
   claim scheduler.owns_up(old scheduler)
 
-  budget = copy scheduler.plan.budget
+  for needs in needs_by_rank(scheduler.plan.budget) {
+    sharing.share_among(edit scheduler, :any_found, needs)
+    if not scheduler.is_exhaustive { sharing.share_saved_fees(edit scheduler, needs) }
+  }
+}
+
+// What she still holds goes to the needs that are short, in transfers that are going anyway.
+fn share_what_is_held(edit scheduler: Scheduler) {
+  claim keeps_bills(scheduler.plan, old scheduler.plan)
+  claim scheduler.owns_up(old scheduler)
+
+  for needs in needs_by_rank(scheduler.plan.budget) {
+    sharing.share_among(edit scheduler, :planned, needs)
+  }
+}
+
+// The flexible needs of each rank, in order of priority.
+fn needs_by_rank(budget: Budget) -> List<List<Size>> {
+  claim every needs in result { are_flexible(budget, needs) }
+
   needs = budget.by_priority(:flexible)
   var ranks = needs.map(need => budget.requests[need].rank)
   ranks.dedup()
-  for rank in ranks {
-    sharing.share_among(
-      edit scheduler,
-      routes,
-      needs.filter(need => budget.requests[need].rank == rank),
-    )
-  }
+  ranks.map(rank => needs.filter(need => budget.requests[need].rank == rank))
 }
 
 // Funds the bill if it can be paid along with those that are already funded.

@@ -39,6 +39,21 @@ pub fn share_among(edit scheduler: Scheduler, routes: Routes, needs: [Size]) {
   }
 }
 
+// After a search has given up, cutting the fees may still free some money. These needs would get it
+// if theirs were the last rank, so they have to get it before a lower rank can.
+pub fn share_saved_fees(edit scheduler: Scheduler, needs: [Size]) {
+  proved require are_flexible(scheduler.plan.budget, needs)
+  claim keeps_bills(scheduler.plan, old scheduler.plan)
+  claim scheduler.owns_up(old scheduler)
+
+  while needs.any(need => scheduler.plan.answer(need) is :in_part(_, _) | :no_money) {
+    before = scheduler.amounts()
+    scheduler.cut_fees()
+    share_among(edit scheduler, :planned, needs)
+    if scheduler.amounts() == before { return }
+  }
+}
+
 // When money is too short to give everyone their least amount, the first in line get it.
 fn give_least_amounts(edit scheduler: Scheduler, routes: Routes, needs: [Size]) {
   proved require are_flexible(scheduler.plan.budget, needs)

@@ -1,5 +1,6 @@
 // What flexible needs get, judged by what the models say that she can afford.
 import ./budget { Request }
+import ./budget_file
 import ./model
 import ./planner
 import ./samples { amounts_sent, sums_sent }
@@ -270,4 +271,24 @@ test "it goes by rank, and within a rank no need goes short for another's larger
       expect not model.fits_in_transfers(budget, sums_sent(plan), amounts)
     }
   }
+}
+
+fn expect_no_loss_to_lower_ranks(budget: Budget, width: Int) {
+  requests = budget.requests.filter(request => is_above_rank_2(request))
+  higher = Budget.new(budget.currency, budget.paydays, budget.households, requests)
+  alone = amounts_above_rank_2(planner.make_plan(higher, width).plan)
+  for at, amount in amounts_above_rank_2(planner.make_plan(budget, width).plan) {
+    expect amount >= alone[at]
+  }
+}
+
+test "no need gets less than it would with the lower needs left out, at any width" (seed: u64) {
+  width = each(1, 2, planner.default_width)
+  for budget in short_budgets(seed) { expect_no_loss_to_lower_ranks(budget, width) }
+}
+
+const fees_saved_late: Str = embed "cases/fees_saved_late.json"
+
+test "nor does it when a narrow search only finds lower fees after its rank has been shared" {
+  expect_no_loss_to_lower_ranks(budget_file.read(fees_saved_late), width: 1)
 }

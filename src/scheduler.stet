@@ -6,8 +6,11 @@ import ./plan { Plan, is_possible }
 import ./search { Demand, Width }
 import ./timetable { Timetable }
 
-// Which transfers a change may use: only those that the plan already makes, or any that are found.
-pub type Routes = planned | any_found
+// Which transfers a change may use.
+pub type Routes =
+  | planned    // only those that the plan already makes
+  | obvious    // those, and ones on the last paydays that are in time
+  | any_found  // any that a search finds
 
 pub type Scheduler {
   pub readonly plan: Plan,
@@ -127,6 +130,7 @@ pub fn Scheduler.try_amounts(edit self, amounts: [Amount], routes: Routes = :any
   }
 
   if @try_timetable(amounts, timetable) { return true }
+  if routes == :obvious { return @try_last_paydays(amounts) }
 
   finding = search.cheapest_timetable(@plan.budget, @demands(amounts), @width)
   if finding.timetable is some(found) and @try_timetable(amounts, found) { return true }

@@ -26,17 +26,26 @@ pub fn share_among(edit scheduler: Scheduler, routes: Routes, needs: [Size]) {
   raise_together(edit scheduler, routes, admitted)
 
   // A search that was cut short may have stopped a need too soon. It gets one more try, before the
-  // lower ranks have their turn.
-  for need in admitted {
-    asked = scheduler.plan.budget.requests[need].amount
-    _ = raise(
-      edit scheduler,
-      routes,
-      [need],
-      from: amount_of(scheduler.plan.promises[need]),
-      top: asked,
-    )
+  // lower ranks have their turn. The last for each household can draw on the most paydays, so that
+  // one is always worth a search.
+  homes = admitted.map(need => scheduler.plan.budget.requests[need].household)
+  for at, need in admitted {
+    own_routes = if homes[at + 1..].has(homes[at]) {
+      routes_for_one(scheduler, routes)
+    } else {
+      routes
+    }
+
+    (has, asked) =
+      (amount_of(scheduler.plan.promises[need]), scheduler.plan.budget.requests[need].amount)
+    _ = raise(edit scheduler, own_routes, [need], from: has, top: asked)
   }
+}
+
+// There may be hundreds of needs to try one by one, and a search seldom finds more for just one. So
+// once a search has given up, and the plan can't be called the best anyway, they go without.
+fn routes_for_one(scheduler: Scheduler, routes: Routes) -> Routes {
+  if routes == :any_found and not scheduler.is_exhaustive { :obvious } else { routes }
 }
 
 // After a search has given up, cutting the fees may still free some money. These needs would get it
@@ -104,7 +113,9 @@ fn raise_together(edit scheduler: Scheduler, routes: Routes, needs: [Size]) {
     level += 1
     var still_rising = List<Size>()
     for need in rising {
-      if try_level(edit scheduler, routes, [need], level, top) { still_rising.push(need) }
+      if try_level(edit scheduler, routes_for_one(scheduler, routes), [need], level, top) {
+        still_rising.push(need)
+      }
     }
 
     rising = still_rising

@@ -137,6 +137,7 @@ fn share_the_rest(edit scheduler: Scheduler) {
 fn share_what_is_held(edit scheduler: Scheduler) {
   claim keeps_bills(scheduler.plan, old scheduler.plan)
   claim scheduler.owns_up(old scheduler)
+  claim search.cheapest_timetable never called
 
   for needs in needs_by_rank(scheduler.plan.budget) {
     sharing.share_among(edit scheduler, :planned, needs)

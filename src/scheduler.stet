@@ -41,6 +41,10 @@ pub spec fn Scheduler.owns_up(self, before: Scheduler) -> Bool {
   if @is_exhaustive { before.is_exhaustive and no_search_gave_up() } else { true }
 }
 
+pub spec fn searches_only_if_allowed(routes: Routes) -> Bool {
+  routes == :any_found or search.cheapest_timetable never called
+}
+
 pub fn Scheduler.new(budget: Budget, width: Width) -> Scheduler {
   claim identical(result.plan.budget, budget)
   claim every promise in result.plan.promises { promise is none }
@@ -88,6 +92,7 @@ pub fn Scheduler.try_amount(
   routes: Routes = :any_found,
 ) -> Bool {
   require request < @plan.promises.size
+  claim searches_only_if_allowed(routes)
   claim identical(@plan.budget, old @plan.budget)
   claim every other in 0..@plan.promises.size {
     if other != request {
@@ -114,6 +119,7 @@ pub fn Scheduler.try_amounts(edit self, amounts: [Amount], routes: Routes = :any
   claim identical(@plan.budget, old @plan.budget)
   claim if result { sends(@plan, amounts) } else { identical(@plan, old @plan) }
   claim result or routes == :planned or not fits_on_last_paydays(@plan.budget, amounts)
+  claim searches_only_if_allowed(routes)
 
   if amounts == @amounts() { return true }
 

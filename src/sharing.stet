@@ -2,7 +2,7 @@
 import ./budget { Budget }
 import ./money { Amount, PositiveAmount }
 import ./plan { Plan }
-import ./scheduler { Routes, Scheduler, amount_of }
+import ./scheduler { Routes, Scheduler, amount_of, searches_only_if_allowed }
 
 // Every need gets the same fraction of what it asked for, as far as the paydays before its due date
 // and the fees allow. `needs` are positions of requests, with the ones that are due first at the
@@ -10,7 +10,7 @@ import ./scheduler { Routes, Scheduler, amount_of }
 pub fn share_among(edit scheduler: Scheduler, routes: Routes, needs: [Size]) {
   proved require are_flexible(scheduler.plan.budget, needs)
   claim keeps_bills(scheduler.plan, old scheduler.plan)
-  claim scheduler.owns_up(old scheduler)
+  claim scheduler.owns_up(old scheduler) and searches_only_if_allowed(routes)
 
   give_least_amounts(edit scheduler, routes, needs)
 
@@ -67,7 +67,7 @@ pub fn share_saved_fees(edit scheduler: Scheduler, needs: [Size]) {
 fn give_least_amounts(edit scheduler: Scheduler, routes: Routes, needs: [Size]) {
   proved require are_flexible(scheduler.plan.budget, needs)
   claim keeps_bills(scheduler.plan, old scheduler.plan)
-  claim scheduler.owns_up(old scheduler)
+  claim scheduler.owns_up(old scheduler) and searches_only_if_allowed(routes)
 
   loop {
     var may_free_money = false
@@ -101,7 +101,7 @@ fn sends_small_part(plan: Plan, household: Size) -> Bool {
 fn raise_together(edit scheduler: Scheduler, routes: Routes, needs: [Size]) {
   proved require are_flexible(scheduler.plan.budget, needs)
   claim keeps_bills(scheduler.plan, old scheduler.plan)
-  claim scheduler.owns_up(old scheduler)
+  claim scheduler.owns_up(old scheduler) and searches_only_if_allowed(routes)
 
   top = needs.map(need => scheduler.plan.budget.requests[need].amount).max() else return
   var rising = copy needs, level: Amount = 0
@@ -133,7 +133,7 @@ fn raise(
 ) -> Amount {
   proved require are_flexible(scheduler.plan.budget, needs)
   claim keeps_bills(scheduler.plan, old scheduler.plan)
-  claim scheduler.owns_up(old scheduler)
+  claim scheduler.owns_up(old scheduler) and searches_only_if_allowed(routes)
   claim if result > from {
     is_raised(scheduler.plan, old scheduler.plan, needs, result, top)
   } else {
@@ -182,7 +182,7 @@ fn try_level(
 ) -> Bool {
   proved require are_flexible(scheduler.plan.budget, needs)
   claim keeps_bills(scheduler.plan, old scheduler.plan)
-  claim scheduler.owns_up(old scheduler)
+  claim scheduler.owns_up(old scheduler) and searches_only_if_allowed(routes)
   claim if result {
     is_raised(scheduler.plan, old scheduler.plan, needs, level, top)
   } else {

@@ -92,11 +92,19 @@ command line or an unreadable file, and 3 if the output was lost.
 The ways to combine transfers multiply quickly, so the search keeps the best 500 in view, or as many as
 `--width N` says. That's usually all of them for a year with a few households and a few dozen
 requests, which takes well under a second. When it isn't, the plan says so: its promises still hold,
-but a wider search might save fees and meet more. Hundreds of requests take from 10 seconds to a
-couple of minutes, and longest if many are flexible and she has savings. A tenth of the width takes
-about a tenth of the time. Limits on early money leave fewer ways, so a year of 52 paydays with ten
-monthly requests among four households takes under a second. It can take up to three if they all have
-a `days_early` of several months.
+but a wider search might save fees and meet more. Such a plan also makes fewer searches from then on.
+
+| Budget | Time |
+|-|-|
+| A year of 52 paydays, with ten monthly requests among four households | under a second, or up to 3 s if they all have a `days_early` of several months |
+| Two years, with 300 requests among ten households | 10 to 15 s |
+| Two years of weekly needs in four households, with savings and `days_early` 30 | 5 s |
+| The same in eight households, with `days_early` 21 | 12 s, or about 35 s if she can't give each need even its fee's worth |
+| The same with `days_early` 14 | 4 minutes |
+
+The last is slow because its ways only just fit in the width, so every search runs to its end.
+`--width 50` cuts it short, and gets the same totals in 5 s. A narrower search is quicker in general,
+but may send less.
 
 ## The library
 
@@ -186,25 +194,27 @@ Repeats:
 
 - **That the plan sends all it can, for the least in fees.** Unless the search says that it was cut
   short, a bill is unmet only if it can't be paid with those ahead of it, and no other transfers cost
-  less for what steps 2 and 3 give. Plans are compared with slow models that try every choice, on budgets of up
-  to 52 paydays, 4 households and 40 requests, and on a few months of repeats. The models also put each
-  request in the last transfer that's in time for it. That can cost a few cents, so a bill that would
-  fit to the cent can be shown as unmet, with no warning.
+  less for the amounts of steps 2 and 3. Plans are compared with slow models that try every choice, on
+  budgets of up to 52 paydays, 4 households and 40 requests, and on a few months of repeats. The models
+  also put each request in the last transfer that's in time for it, and send nothing early where there's
+  no flat fee. That can cost a few cents, so a bill that would fit to the cent can be shown as unmet,
+  with no warning.
 - **The warning of a search that was cut short.** It's proved that the command ends with the warning if
   a search reports that it gave up with nothing found, or that it may have missed lower fees for the
   final plan. That the search reports truthfully is only tested.
 - **That even a narrow search funds a bill which her leftovers cover** when it's decided, with three
   cents to spare.
 - **What flexible needs get, and that a higher rank comes first.** Within a rank, needs get the flat
-  fee's worth first, in order, and then the others get the smallest part that's allowed. Each then gets
-  all that could reach it without riding with a lower rank. Shares are even, apart from a few cents, as
-  far as due dates and fees allow. It's proved only that each step which raises needs together gives
+  fee's worth first, in order, and then the others get the smallest part that's allowed. In its turn, each
+  gets all that could reach it without riding with a lower rank. Shares are even, apart from a few cents,
+  as far as due dates and fees allow. It's proved only that each step which raises needs together gives
   them the same fraction, unless one already had more. If the search is cut short, shares may be less
-  even and a small part may miss its ride, but lower ranks still take nothing from them.
-- **That she holds nothing which a short need could have** in the last transfer that's in time for it,
-  before rounding and at any width. So is how that money is shared out, in step 5.
+  even and a small part may miss its ride. At any width, no need gets less than it would with all the
+  lower-ranked needs left out.
+- **Step 5.** At any width, before rounding, she holds nothing that a short need could have in the last
+  transfer that's in time for it. That money goes by rank, adds no transfer and takes from no request.
 - **Which transfers are rounded** when she can't afford to round them all.
-- **Reading the file,** for each mix of decimals.
+- **Reading the file,** for each mix of decimals, and that a payday which is listed twice is refused.
 - **The printed plan.** Tests read generated plans back from their text, with currencies of 0 to 3
   decimals, and expect every figure, name and date, and each `not rounded up`. It's proved only that the
   text which the command prints is the report for the budget that it read.

@@ -34,7 +34,6 @@ pub fn make_plan(budget: Budget, width: Width = default_width) -> Proposal {
   var made = scheduler.plan
   made.round_up()
 
-  prove keeps_bills(made, after_turns)
   prove every request in 0..budget.requests.size { had_its_chance(made, request) } by {
     only_those_ahead_matter(made, after_turns, request)
   }

@@ -1,11 +1,5 @@
 # Notes
 
-## Open question
-
-- May a slow search be cut short to save time? A plan that isn't cut short mustn't change for the sake
-  of speed, so eight weekly needs over two years still take four minutes if `days_early` is 14. With
-  `--width 50` they get the same totals in seconds, along with the warning.
-
 ## Rules that must always hold
 
 1. What I keep for myself is never touched, on any payday, and I never send money before I've earned it.

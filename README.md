@@ -102,9 +102,9 @@ but a wider search might save fees and meet more. Such a plan also makes fewer s
 | The same in eight households, with `days_early` 21 | 12 s, or about 35 s if she can't give each need even its fee's worth |
 | The same with `days_early` 14 | 4 minutes |
 
-The last is slow because its ways only just fit in the width, so every search runs to its end.
-`--width 50` cuts it short, and gets the same totals in 5 s. A narrower search is quicker in general,
-but may send less.
+A search that fits in the width always runs to its end, however long that takes. The last budget is slow
+because its ways only just fit. `--width 50` cuts it short, and gets the same totals in 5 s. A narrower
+search is quicker in general, but may send less.
 
 ## The library
 

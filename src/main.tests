@@ -1,5 +1,5 @@
 // These tests run the real main on a simulated machine.
-import server/scenarios { CommandResult, run_command }
+import server/scenarios { CommandResult, run_command, write_file }
 
 const family: Str = embed "../examples/family.json"
 const family_plan: Str = embed "../examples/family.txt"
@@ -31,11 +31,30 @@ fn case_file(name: Str) -> Text {
 }
 
 // The command prints cases/NAME.txt for the budget in cases/NAME.json.
-fn expect_case(name: Str) {
+fn expect_case(name: Str, options: Str = "") {
   with_tool(() => {
-    expect run_command("", input: case_file("{name}.json"))
+    expect run_command(options, input: case_file("{name}.json"))
       == CommandResult { stdout: case_file("{name}.txt") }
   })
+}
+
+test "a lean payday is covered by the one before it, in any order in the file" with scenarios {
+  with_tool(() => {
+    write_file("budget.json", case_file("lean_payday.json"))
+    expect run_command("budget.json") == CommandResult { stdout: case_file("lean_payday.txt") }
+  })
+}
+
+test "wages in dinars are sent and charged to three decimals" with scenarios {
+  expect_case("wages_in_dinars")
+}
+
+test "a bill that no payday can reach is offered the first date that one can" with scenarios {
+  expect_case("too_soon")
+}
+
+test "of tied bills, the command funds the first listed of those due soonest" with scenarios {
+  expect_case("tie_between_bills")
 }
 
 test "a small part rides with a bill before a lower rank gets anything" with scenarios {
@@ -55,6 +74,10 @@ test "what she still holds goes to a short need, in a lower rank's transfer" wit
 }
 
 test "it goes by rank, and before rounding" with scenarios { expect_case("held_by_rank") }
+
+test "held money gives the needs of a rank the same fraction" with scenarios {
+  expect_case("held_within_a_rank")
+}
 
 test "it stays with her if it's less than 1.00" with scenarios { expect_case("held_crumb") }
 
@@ -120,6 +143,10 @@ test "a transfer that she can't afford to round up says so" with scenarios {
   expect_case("not_rounded_up")
 }
 
+test "if she can round only one transfer, it's the first household's" with scenarios {
+  expect_case("round_only_one")
+}
+
 test "a round_to of zero, or with too many decimals, is a mistake in the budget" with scenarios {
   with_tool(() => {
     outcome =
@@ -144,6 +171,13 @@ test "a payday that's listed twice is a mistake in the budget" with scenarios {
   })
 }
 
+test "wages that don't yet cover her own costs are a mistake in the budget" with scenarios {
+  with_tool(() => {
+    outcome = run_command("", input: case_file("cannot_live.json"))
+    expect outcome.exit_code == 1 and outcome.stdout == "" and outcome.stderr.contains("2027-01-29")
+  })
+}
+
 test "two different wages on one date are added up" with scenarios { expect_case("two_wages") }
 
 test "a bad budget exits with 1, and a bad command line with 2" with scenarios {
@@ -163,6 +197,10 @@ test "a search that's cut short is mentioned" with scenarios {
   with_tool(() => {
     expect run_command("family.json --width 1").stdout.ends_with("\n{cut_short_note}\n")
   })
+}
+
+test "a narrow search prints its whole plan, and then the warning" with scenarios {
+  expect_case("cut_short", options: "--width 1")
 }
 
 fn report_for(source: [u8]) -> Text {

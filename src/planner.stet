@@ -127,7 +127,7 @@ fn share_the_rest(edit scheduler: Scheduler) {
   claim scheduler.owns_up(old scheduler)
 
   for needs in needs_by_rank(scheduler.plan.budget) {
-    sharing.share_among(edit scheduler, :any_found, needs)
+    sharing.share_among(edit scheduler, needs, :any_found)
     if not scheduler.is_exhaustive { sharing.share_saved_fees(edit scheduler, needs) }
   }
 }
@@ -139,7 +139,7 @@ fn share_what_is_held(edit scheduler: Scheduler) {
   claim search.cheapest_timetable never called
 
   for needs in needs_by_rank(scheduler.plan.budget) {
-    sharing.share_among(edit scheduler, :planned, needs)
+    sharing.share_among(edit scheduler, needs, :planned)
   }
 }
 
@@ -167,7 +167,7 @@ fn decide_bill(edit scheduler: Scheduler, bill: Size) {
   claim had_its_chance(scheduler.plan, bill)
 
   spec before = scheduler.plan
-  _ = scheduler.try_amount(bill, scheduler.plan.budget.requests[bill].amount)
+  _ = scheduler.try_amount(bill, scheduler.plan.budget.requests[bill].amount, :any_found)
   prove with_those_ahead(scheduler.plan, bill)
     == before.promises
       .map(promise => amount_of(promise))

@@ -443,7 +443,8 @@ test "however narrow the search, a bill is paid if what she holds covers a trans
     on = years.last_payday(budget, at) else continue
     spare = scheduler.plan.statements[on..].map(statement => statement.held).min() else 0
     cost = model.transfer_cost(budget.households[request.household].tariff, request.amount)
-    expect scheduler.try_amount(at, request.amount) or spare < cost + most_lost_to_rounding
+    expect scheduler.try_amount(at, request.amount, :any_found)
+      or spare < cost + most_lost_to_rounding
   }
 }
 

@@ -85,12 +85,7 @@ fn Scheduler.last_chance(self, request: Size) -> Size {
 }
 
 // Changes what the plan sends for one request, if there's a way to afford it.
-pub fn Scheduler.try_amount(
-  edit self,
-  request: Size,
-  amount: Amount,
-  routes: Routes = :any_found,
-) -> Bool {
+pub fn Scheduler.try_amount(edit self, request: Size, amount: Amount, routes: Routes) -> Bool {
   require request < @plan.promises.size
   claim searches_only_if_allowed(routes)
   claim identical(@plan.budget, old @plan.budget)
@@ -114,7 +109,7 @@ pub fn Scheduler.try_amount(
 }
 
 // Changes the plan to send these amounts, one for each request, if there's a way to afford them.
-pub fn Scheduler.try_amounts(edit self, amounts: [Amount], routes: Routes = :any_found) -> Bool {
+pub fn Scheduler.try_amounts(edit self, amounts: [Amount], routes: Routes) -> Bool {
   require amounts.size == @plan.promises.size
   claim identical(@plan.budget, old @plan.budget)
   claim if result { sends(@plan, amounts) } else { identical(@plan, old @plan) }

@@ -5,7 +5,7 @@ import ./years
 // The payday on which each of these amounts leaves, if they can all be sent.
 fn paydays_for(budget: Budget, amounts: [Amount]) -> List<Size?>? {
   var scheduler = Scheduler.new(budget, years.exhaustive_width)
-  if not scheduler.try_amounts(amounts) { return none }
+  if not scheduler.try_amounts(amounts, :any_found) { return none }
   scheduler.plan.promises.map(promise => promise?.payday)
 }
 
@@ -29,7 +29,7 @@ test "small parts are sent just when the model can send them, and as cheaply" (s
     for at, amount in model.mixed_amounts(budget, seed) {
       amounts[at] = amount
       is_affordable = years.most_left_over(budget, amounts) is not none
-      expect scheduler.try_amount(at, amount) == is_affordable
+      expect scheduler.try_amount(at, amount, :any_found) == is_affordable
       if not is_affordable { amounts[at] = 0 }
     }
 

@@ -7,12 +7,12 @@ import ./scheduler { Routes, Scheduler, amount_of, searches_only_if_allowed }
 // Every need gets the same fraction of what it asked for, as far as the paydays before its due date
 // and the fees allow. `needs` are positions of requests, with the ones that are due first at the
 // front. None gets less than it has.
-pub fn share_among(edit scheduler: Scheduler, routes: Routes, needs: [Size]) {
+pub fn share_among(edit scheduler: Scheduler, needs: [Size], routes: Routes) {
   proved require are_flexible(scheduler.plan.budget, needs)
   claim keeps_bills(scheduler.plan, old scheduler.plan)
   claim scheduler.owns_up(old scheduler) and searches_only_if_allowed(routes)
 
-  give_least_amounts(edit scheduler, routes, needs)
+  give_least_amounts(edit scheduler, needs, routes)
 
   // The others start from their smallest parts, in order, if there's a transfer to ride in.
   var admitted = List<Size>()
@@ -23,7 +23,7 @@ pub fn share_among(edit scheduler: Scheduler, routes: Routes, needs: [Size]) {
     }
   }
 
-  raise_together(edit scheduler, routes, admitted)
+  raise_together(edit scheduler, admitted, routes)
 
   // A search that was cut short may have stopped a need too soon. It gets one more try, before the
   // lower ranks have their turn. The last for each household can draw on the most paydays, so that
@@ -38,7 +38,7 @@ pub fn share_among(edit scheduler: Scheduler, routes: Routes, needs: [Size]) {
 
     (has, asked) =
       (amount_of(scheduler.plan.promises[need]), scheduler.plan.budget.requests[need].amount)
-    _ = raise(edit scheduler, own_routes, [need], from: has, top: asked)
+    _ = raise(edit scheduler, [need], from: has, top: asked, routes: own_routes)
   }
 }
 
@@ -58,13 +58,13 @@ pub fn share_saved_fees(edit scheduler: Scheduler, needs: [Size]) {
   while needs.any(need => scheduler.plan.answer(need) is :in_part(_, _) | :no_money) {
     before = scheduler.amounts()
     scheduler.cut_fees()
-    share_among(edit scheduler, :planned, needs)
+    share_among(edit scheduler, needs, :planned)
     if scheduler.amounts() == before { return }
   }
 }
 
 // When money is too short to give everyone their least amount, the first in line get it.
-fn give_least_amounts(edit scheduler: Scheduler, routes: Routes, needs: [Size]) {
+fn give_least_amounts(edit scheduler: Scheduler, needs: [Size], routes: Routes) {
   proved require are_flexible(scheduler.plan.budget, needs)
   claim keeps_bills(scheduler.plan, old scheduler.plan)
   claim scheduler.owns_up(old scheduler) and searches_only_if_allowed(routes)
@@ -98,7 +98,7 @@ fn sends_small_part(plan: Plan, household: Size) -> Bool {
   false
 }
 
-fn raise_together(edit scheduler: Scheduler, routes: Routes, needs: [Size]) {
+fn raise_together(edit scheduler: Scheduler, needs: [Size], routes: Routes) {
   proved require are_flexible(scheduler.plan.budget, needs)
   claim keeps_bills(scheduler.plan, old scheduler.plan)
   claim scheduler.owns_up(old scheduler) and searches_only_if_allowed(routes)
@@ -106,14 +106,14 @@ fn raise_together(edit scheduler: Scheduler, routes: Routes, needs: [Size]) {
   top = needs.map(need => scheduler.plan.budget.requests[need].amount).max() else return
   var rising = copy needs, level: Amount = 0
   while not rising.is_empty() {
-    level = raise(edit scheduler, routes, rising, level, top)
+    level = raise(edit scheduler, rising, level, top, routes)
     if level == top { return }
 
     // They can't all have more. Those that can, as by drawing on later paydays, go on together.
     level += 1
     var still_rising = List<Size>()
     for need in rising {
-      if try_level(edit scheduler, routes_for_one(scheduler, routes), [need], level, top) {
+      if try_level(edit scheduler, [need], level, top, routes_for_one(scheduler, routes)) {
         still_rising.push(need)
       }
     }
@@ -126,10 +126,10 @@ fn raise_together(edit scheduler: Scheduler, routes: Routes, needs: [Size]) {
 // `level / top` of what it asked for.
 fn raise(
   edit scheduler: Scheduler,
-  routes: Routes,
   needs: [Size],
   from: Amount,
   top: PositiveAmount,
+  routes: Routes,
 ) -> Amount {
   proved require are_flexible(scheduler.plan.budget, needs)
   claim keeps_bills(scheduler.plan, old scheduler.plan)
@@ -140,12 +140,12 @@ fn raise(
     identical(scheduler.plan, old scheduler.plan)
   }
 
-  if from >= top or try_level(edit scheduler, routes, needs, top, top) { return top }
+  if from >= top or try_level(edit scheduler, needs, top, top, routes) { return top }
 
   // Often there's only a little more to give, and a refusal takes a whole search. So start small.
   var affordable: Amount = from, stride = 1
   while affordable + stride < top
-      and try_level(edit scheduler, routes, needs, affordable + stride, top) {
+      and try_level(edit scheduler, needs, affordable + stride, top, routes) {
     invariant if affordable > from {
       is_raised(scheduler.plan, old scheduler.plan, needs, affordable, top)
     } else {
@@ -162,7 +162,7 @@ fn raise(
     invariant affordable >= from
 
     middle = affordable + (too_high - affordable) / 2
-    if try_level(edit scheduler, routes, needs, middle, top) {
+    if try_level(edit scheduler, needs, middle, top, routes) {
       proof shares_grow(scheduler.plan.budget, affordable, middle, top)
       affordable = middle
     } else {
@@ -175,10 +175,10 @@ fn raise(
 
 fn try_level(
   edit scheduler: Scheduler,
-  routes: Routes,
   needs: [Size],
   level: Amount,
   top: PositiveAmount,
+  routes: Routes,
 ) -> Bool {
   proved require are_flexible(scheduler.plan.budget, needs)
   claim keeps_bills(scheduler.plan, old scheduler.plan)

@@ -1,10 +1,11 @@
-// Decides who gets what. This is the library's way in.
+// Makes a plan in stages: the bills, the flexible needs, the cheapest transfers, the money that she
+// still holds, and then rounding. The bills are decided here.
 import ./budget { Budget }
 import ./money { Amount }
 import ./plan { Plan, is_rounded }
 import ./scheduler { Scheduler, amount_of, fits_on_last_paydays, no_search_gave_up }
 import ./search { Width }
-import ./sharing { are_flexible, keeps_bills }
+import ./sharing { keeps_bills }
 
 pub const default_width = 500
 
@@ -28,7 +29,7 @@ pub fn make_plan(budget: Budget, width: Width = default_width) -> Proposal {
   var scheduler = take_turns(budget, width)
 
   spec after_turns = scheduler.plan
-  share_what_is_held(edit scheduler)
+  sharing.share_held_money(edit scheduler)
 
   // This comes last, so that it has no say in what a request gets, or when.
   var made = scheduler.plan
@@ -54,7 +55,7 @@ pub fn take_turns(budget: Budget, width: Width) -> Scheduler {
   set_aside_for_bills(edit scheduler)
 
   spec with_bills = scheduler.plan
-  share_the_rest(edit scheduler)
+  sharing.share_what_bills_leave(edit scheduler)
   scheduler.cut_fees()
 
   // Nothing after the bills were decided has changed what any of them gets.
@@ -64,6 +65,57 @@ pub fn take_turns(budget: Budget, width: Width) -> Scheduler {
   }
 
   scheduler
+}
+
+fn set_aside_for_bills(edit scheduler: Scheduler) {
+  proved require every promise in scheduler.plan.promises { promise is none }
+  claim identical(scheduler.plan.budget, old scheduler.plan.budget)
+  claim scheduler.owns_up(old scheduler)
+  claim every request in 0..scheduler.plan.promises.size { had_its_chance(scheduler.plan, request) }
+
+  bills = scheduler.plan.budget.by_priority(:bill)
+  for turn, bill in bills {
+    // A later bill isn't ahead of an earlier one, so it can't reopen that one's case.
+    invariant every done in 0..turn { had_its_chance(scheduler.plan, bills[done]) }
+
+    spec before = scheduler.plan
+    decide_bill(edit scheduler, bill)
+    prove every done in 0..turn { had_its_chance(scheduler.plan, bills[done]) } by {
+      only_those_ahead_matter(scheduler.plan, before, bills[done])
+    }
+  }
+}
+
+// Funds the bill if it can be paid along with those that are already funded.
+fn decide_bill(edit scheduler: Scheduler, bill: Size) {
+  // Nothing of a lower priority has any money yet, so it can't be why this bill fails.
+  proved require holds_only_bills_ahead(scheduler.plan, bill)
+  claim identical(scheduler.plan.budget, old scheduler.plan.budget)
+  claim every other in 0..scheduler.plan.promises.size {
+    if other != bill {
+      amount_of(scheduler.plan.promises[other]) == amount_of((old scheduler.plan.promises)[other])
+    }
+  }
+
+  claim had_its_chance(scheduler.plan, bill)
+
+  spec before = scheduler.plan
+  _ = scheduler.try_amount(bill, scheduler.plan.budget.requests[bill].amount, :any_found)
+  prove with_those_ahead(scheduler.plan, bill)
+    == before.promises
+      .map(promise => amount_of(promise))
+      .with_item_at(bill, before.budget.requests[bill].amount)
+}
+
+spec fn holds_only_bills_ahead(plan: Plan, bill: Size) -> Bool {
+  requests = plan.budget.requests
+  bill < requests.size and every other in 0..requests.size {
+    if plan.promises[other] is not none {
+      requests[other].kind == :bill
+        and requests[other].rank <= requests[bill].rank
+        and plan.budget.is_ahead(other, bill)
+    }
+  }
 }
 
 // At any width, a bill is unmet only if she couldn't pay it and the funded bills ahead of it, each
@@ -100,87 +152,5 @@ proof fn only_those_ahead_matter(now: Plan, before: Plan, bill: Int) {
 
   prove if now.budget.requests[bill].kind == :bill {
     with_those_ahead(now, bill) == with_those_ahead(before, bill)
-  }
-}
-
-fn set_aside_for_bills(edit scheduler: Scheduler) {
-  proved require every promise in scheduler.plan.promises { promise is none }
-  claim identical(scheduler.plan.budget, old scheduler.plan.budget)
-  claim scheduler.owns_up(old scheduler)
-  claim every request in 0..scheduler.plan.promises.size { had_its_chance(scheduler.plan, request) }
-
-  bills = scheduler.plan.budget.by_priority(:bill)
-  for turn, bill in bills {
-    // A later bill isn't ahead of an earlier one, so it can't reopen that one's case.
-    invariant every done in 0..turn { had_its_chance(scheduler.plan, bills[done]) }
-
-    spec before = scheduler.plan
-    decide_bill(edit scheduler, bill)
-    prove every done in 0..turn { had_its_chance(scheduler.plan, bills[done]) } by {
-      only_those_ahead_matter(scheduler.plan, before, bills[done])
-    }
-  }
-}
-
-fn share_the_rest(edit scheduler: Scheduler) {
-  claim keeps_bills(scheduler.plan, old scheduler.plan)
-  claim scheduler.owns_up(old scheduler)
-
-  for needs in needs_by_rank(scheduler.plan.budget) {
-    sharing.share_among(edit scheduler, needs, :any_found)
-    if not scheduler.is_exhaustive { sharing.share_saved_fees(edit scheduler, needs) }
-  }
-}
-
-// What she still holds goes to the needs that are short, in transfers that are going anyway.
-fn share_what_is_held(edit scheduler: Scheduler) {
-  claim keeps_bills(scheduler.plan, old scheduler.plan)
-  claim scheduler.owns_up(old scheduler)
-  claim search.cheapest_timetable never called
-
-  for needs in needs_by_rank(scheduler.plan.budget) {
-    sharing.share_among(edit scheduler, needs, :planned)
-  }
-}
-
-// The flexible needs of each rank, in order of priority.
-fn needs_by_rank(budget: Budget) -> List<List<Size>> {
-  claim every needs in result { are_flexible(budget, needs) }
-
-  needs = budget.by_priority(:flexible)
-  var ranks = needs.map(need => budget.requests[need].rank)
-  ranks.dedup()
-  ranks.map(rank => needs.filter(need => budget.requests[need].rank == rank))
-}
-
-// Funds the bill if it can be paid along with those that are already funded.
-fn decide_bill(edit scheduler: Scheduler, bill: Size) {
-  // Nothing of a lower priority has any money yet, so it can't be why this bill fails.
-  proved require holds_only_bills_ahead(scheduler.plan, bill)
-  claim identical(scheduler.plan.budget, old scheduler.plan.budget)
-  claim every other in 0..scheduler.plan.promises.size {
-    if other != bill {
-      amount_of(scheduler.plan.promises[other]) == amount_of((old scheduler.plan.promises)[other])
-    }
-  }
-
-  claim had_its_chance(scheduler.plan, bill)
-
-  spec before = scheduler.plan
-  _ = scheduler.try_amount(bill, scheduler.plan.budget.requests[bill].amount, :any_found)
-  prove with_those_ahead(scheduler.plan, bill)
-    == before.promises
-      .map(promise => amount_of(promise))
-      .with_item_at(bill, before.budget.requests[bill].amount)
-}
-
-spec fn holds_only_bills_ahead(plan: Plan, bill: Size) -> Bool {
-  requests = plan.budget.requests
-  bill < requests.size and every other in 0..requests.size {
-    if plan.promises[other] is not none {
-      requests[other].kind == :bill
-        and requests[other].rank <= requests[bill].rank
-        and plan.budget.is_ahead(other, bill)
-    }
   }
 }

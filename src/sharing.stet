@@ -1,56 +1,26 @@
-// Shares what the bills have left among the flexible needs of one rank.
+// Shares money among the flexible needs, one rank at a time. There are three sources of it: what
+// the bills leave, fees that a narrow search saves late, and what she still holds at the end.
+// `share_among` divides each in the same way.
 import ./budget { Budget }
+import ./cut_short
 import ./money { Amount, PositiveAmount }
 import ./plan { Plan }
 import ./scheduler { Routes, Scheduler, amount_of, searches_only_if_allowed }
+import ./search
 
-// Every need gets the same fraction of what it asked for, as far as the paydays before its due date
-// and the fees allow. `needs` are positions of requests, with the ones that are due first at the
-// front. None gets less than it has.
-pub fn share_among(edit scheduler: Scheduler, needs: [Size], routes: Routes) {
-  proved require are_flexible(scheduler.plan.budget, needs)
+// Gives each rank its turn. A need may have a new transfer, and others may be rearranged for it.
+pub fn share_what_bills_leave(edit scheduler: Scheduler) {
   claim keeps_bills(scheduler.plan, old scheduler.plan)
-  claim scheduler.owns_up(old scheduler) and searches_only_if_allowed(routes)
+  claim scheduler.owns_up(old scheduler)
 
-  give_least_amounts(edit scheduler, needs, routes)
-
-  // The others start from their smallest parts, in order, if there's a transfer to ride in.
-  var admitted = List<Size>()
-  for need in needs {
-    smallest = scheduler.plan.budget.smallest_part(scheduler.plan.budget.requests[need])
-    if scheduler.plan.promises[need] is not none or scheduler.try_amount(need, smallest, routes) {
-      admitted.push(need)
-    }
-  }
-
-  raise_together(edit scheduler, admitted, routes)
-
-  // A search that was cut short may have stopped a need too soon. It gets one more try, before the
-  // lower ranks have their turn. The last for each household can draw on the most paydays, so that
-  // one is always worth a search.
-  homes = admitted.map(need => scheduler.plan.budget.requests[need].household)
-  for at, need in admitted {
-    own_routes = if homes[at + 1..].has(homes[at]) {
-      routes_for_one(scheduler, routes)
-    } else {
-      routes
-    }
-
-    (has, asked) =
-      (amount_of(scheduler.plan.promises[need]), scheduler.plan.budget.requests[need].amount)
-    _ = raise(edit scheduler, [need], from: has, top: asked, routes: own_routes)
+  for needs in needs_by_rank(scheduler.plan.budget) {
+    share_among(edit scheduler, needs, :any_found)
+    if cut_short.should_share_saved_fees(scheduler) { share_saved_fees(edit scheduler, needs) }
   }
 }
 
-// There may be hundreds of needs to try one by one, and a search seldom finds more for just one. So
-// once a search has given up, and the plan can't be called the best anyway, they go without.
-fn routes_for_one(scheduler: Scheduler, routes: Routes) -> Routes {
-  if routes == :any_found and not scheduler.is_exhaustive { :obvious } else { routes }
-}
-
-// After a search has given up, cutting the fees may still free some money. These needs would get it
-// if theirs were the last rank, so they have to get it before a lower rank can.
-pub fn share_saved_fees(edit scheduler: Scheduler, needs: [Size]) {
+// Cuts the fees and gives these needs what that frees, for as long as they gain by it.
+fn share_saved_fees(edit scheduler: Scheduler, needs: [Size]) {
   proved require are_flexible(scheduler.plan.budget, needs)
   claim keeps_bills(scheduler.plan, old scheduler.plan)
   claim scheduler.owns_up(old scheduler)
@@ -61,6 +31,39 @@ pub fn share_saved_fees(edit scheduler: Scheduler, needs: [Size]) {
     share_among(edit scheduler, needs, :planned)
     if scheduler.amounts() == before { return }
   }
+}
+
+// What she still holds goes to the needs that are short, in transfers that are going anyway.
+pub fn share_held_money(edit scheduler: Scheduler) {
+  claim keeps_bills(scheduler.plan, old scheduler.plan)
+  claim scheduler.owns_up(old scheduler)
+  claim search.cheapest_timetable never called
+
+  for needs in needs_by_rank(scheduler.plan.budget) { share_among(edit scheduler, needs, :planned) }
+}
+
+// The flexible needs of each rank, in order of priority.
+fn needs_by_rank(budget: Budget) -> List<List<Size>> {
+  claim every needs in result { are_flexible(budget, needs) }
+
+  needs = budget.by_priority(:flexible)
+  var ranks = needs.map(need => budget.requests[need].rank)
+  ranks.dedup()
+  ranks.map(rank => needs.filter(need => budget.requests[need].rank == rank))
+}
+
+// Every need gets the same fraction of what it asked for, as far as the paydays before its due date
+// and the fees allow. `needs` are positions of requests, with the ones that are due first at the
+// front. None gets less than it has.
+fn share_among(edit scheduler: Scheduler, needs: [Size], routes: Routes) {
+  proved require are_flexible(scheduler.plan.budget, needs)
+  claim keeps_bills(scheduler.plan, old scheduler.plan)
+  claim scheduler.owns_up(old scheduler) and searches_only_if_allowed(routes)
+
+  give_least_amounts(edit scheduler, needs, routes)
+  sharers = give_smallest_parts(edit scheduler, needs, routes)
+  raise_together(edit scheduler, sharers, routes)
+  raise_one_by_one(edit scheduler, sharers, routes)
 }
 
 // When money is too short to give everyone their least amount, the first in line get it.
@@ -98,6 +101,26 @@ fn sends_small_part(plan: Plan, household: Size) -> Bool {
   false
 }
 
+// Those that still have nothing get their smallest parts, in order, if there's a transfer to ride
+// in. Returns all the needs that then have something.
+fn give_smallest_parts(edit scheduler: Scheduler, needs: [Size], routes: Routes) -> List<Size> {
+  proved require are_flexible(scheduler.plan.budget, needs)
+  claim keeps_bills(scheduler.plan, old scheduler.plan)
+  claim scheduler.owns_up(old scheduler) and searches_only_if_allowed(routes)
+  claim are_flexible(scheduler.plan.budget, result)
+
+  var sharers = List<Size>()
+  for need in needs {
+    smallest = scheduler.plan.budget.smallest_part(scheduler.plan.budget.requests[need])
+    if scheduler.plan.promises[need] is not none or scheduler.try_amount(need, smallest, routes) {
+      sharers.push(need)
+    }
+  }
+
+  sharers
+}
+
+// Raises the needs by the same fraction, leaving each behind when it can have no more.
 fn raise_together(edit scheduler: Scheduler, needs: [Size], routes: Routes) {
   proved require are_flexible(scheduler.plan.budget, needs)
   claim keeps_bills(scheduler.plan, old scheduler.plan)
@@ -113,12 +136,26 @@ fn raise_together(edit scheduler: Scheduler, needs: [Size], routes: Routes) {
     level += 1
     var still_rising = List<Size>()
     for need in rising {
-      if try_level(edit scheduler, [need], level, top, routes_for_one(scheduler, routes)) {
-        still_rising.push(need)
-      }
+      own_routes = cut_short.routes_for_one(scheduler, routes)
+      if try_level(edit scheduler, [need], level, top, own_routes) { still_rising.push(need) }
     }
 
     rising = still_rising
+  }
+}
+
+// Raising them together may have stopped a need too soon, above all if a search was cut short. So
+// each gets a last try, before the lower ranks have their turn.
+fn raise_one_by_one(edit scheduler: Scheduler, needs: [Size], routes: Routes) {
+  proved require are_flexible(scheduler.plan.budget, needs)
+  claim keeps_bills(scheduler.plan, old scheduler.plan)
+  claim scheduler.owns_up(old scheduler) and searches_only_if_allowed(routes)
+
+  for at, need in needs {
+    own_routes = cut_short.routes_for_last_try(scheduler, need, needs[at + 1..], routes)
+    (has, asked) =
+      (amount_of(scheduler.plan.promises[need]), scheduler.plan.budget.requests[need].amount)
+    _ = raise(edit scheduler, [need], from: has, top: asked, routes: own_routes)
   }
 }
 
@@ -224,7 +261,7 @@ spec fn is_raised(now: Plan, before: Plan, needs: [Size], level: Int, top: Posit
   }
 }
 
-pub spec fn are_flexible(budget: Budget, needs: [Size]) -> Bool {
+spec fn are_flexible(budget: Budget, needs: [Size]) -> Bool {
   every need in needs {
     need < budget.requests.size and budget.requests[need].kind == :flexible
   }

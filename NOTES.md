@@ -26,17 +26,17 @@
 - A bill that misses its deadline is only offered a later date, from what the flexible needs leave.
 - Each currency has one rate for the whole plan.
 - Within a rank, the bill that's due sooner is decided first, and then the one that's listed first.
-- A request's *smallest part* is what 100 of her currency's smallest unit is worth at its household's
+- A request's *crumb limit* is what 100 of her currency's smallest unit is worth at its household's
   rate, or all that it asks for if that's less. A need gets that much or nothing.
-- Its *least amount* is the same, but reckoned from the household's flat fee if that's more than 100.
-  Needs of one rank each get their least amount first, in the same order as bills.
+- Its *small-part limit* is the same, but reckoned from the household's flat fee if that's more than 100.
+  Needs of one rank each get their small-part limit first, in the same order as bills.
   One that was refused still gets it if a later one frees the money, by carrying a small part.
-- In its rank's turn, a need that can't have its least amount gets a *small part*, if that can ride in a transfer to its
-  household with a bill, or with a need of its own or a higher rank that has its least amount.
+- In its rank's turn, a need that can't have its small-part limit gets a *small part*, if that can ride in a transfer to its
+  household with a bill, or with a need of its own or a higher rank that has its small-part limit.
   Transfers are rearranged to let it ride. It shares evenly with its rank, as far as such a transfer
   allows, before any lower rank gets anything. What can't be split evenly goes in the same order.
-- If there isn't enough for each of those needs to have its smallest part, they get it in that order too.
-- Every transfer carries a request that gets its least amount or more. Once a small part's amount is
+- If there isn't enough for each of those needs to have its crumb limit, they get it in that order too.
+- Every transfer carries a request that gets its small-part limit or more. Once a small part's amount is
   settled, that request may be one of a lower rank.
 - What she still holds after every rank's turn is shared in the same way, but changes no transfer's
   payday and adds none. A need can have it only in the last transfer that's in time for it.

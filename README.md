@@ -26,9 +26,10 @@ Rosa
 2. **Bills** are taken by rank. Each is funded if it can be paid in time along with those ahead of it,
    even if their transfers have to be rearranged. Otherwise it's unmet and gets nothing.
 3. **Flexible needs** share the rest, by rank. Those of one rank get the same fraction of what they
-   asked for, as far as their due dates and the fees allow. A part that's worth less than the flat fee
-   never travels alone, but can ride with a bill or a larger part to the same household. No part is
-   worth less than 100 of her currency's smallest unit, such as 1.00 USD.
+   asked for, as far as their due dates and the fees allow. No part is under the *crumb limit*, which
+   is worth 100 of her currency's smallest unit, such as 1.00 USD. A part under the *small-part limit*,
+   which is worth the flat fee if that's more, never travels alone. It can ride with a bill or a larger
+   part to the same household.
 4. Transfers to one household are combined to cost the least, without sending anything earlier than
    its request allows. For a household with no flat fee, each request goes on the last payday that's in
    time for it. Cents are rounded up once for each transfer, so that can leave a share a little smaller,
@@ -204,8 +205,8 @@ Repeats:
   final plan. That the search reports truthfully is only tested.
 - **That even a narrow search funds a bill which her leftovers cover** when it's decided, with three
   cents to spare.
-- **What flexible needs get, and that a higher rank comes first.** Within a rank, needs get the flat
-  fee's worth first, in order, and then the others get the smallest part that's allowed. In its turn, each
+- **What flexible needs get, and that a higher rank comes first.** Within a rank, needs get their
+  small-part limits first, in order, and then the others get their crumb limits. In its turn, each
   gets all that could reach it without riding with a lower rank. Shares are even, apart from a few cents,
   as far as due dates and fees allow. It's proved only that each step which raises needs together gives
   them the same fraction, unless one already had more. If the search is cut short, shares may be less

@@ -65,7 +65,7 @@ test "a bill leaves early to carry small parts, which share evenly" with scenari
   expect_case("rent_goes_early")
 }
 
-test "a need has a transfer of its own only for its least amount" with scenarios {
+test "a need has a transfer of its own only for its small-part limit" with scenarios {
   expect_case(each("one_cent_short_of_a_transfer", "just_enough_for_a_transfer"))
 }
 

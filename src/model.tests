@@ -147,27 +147,27 @@ pub fn transfer_cost(tariff: Tariff, amount: Int) -> Int {
 }
 
 // What 100 cents are worth, or all that it asks for if that's less.
-pub fn smallest_part(budget: Budget, request: Int) -> Int {
+pub fn crumb_limit(budget: Budget, request: Int) -> Int {
   asked = budget.requests[request]
   rate = budget.households[asked.household].tariff.rate
   min((100 * rate.received).ceil_div(rate.sent), asked.amount)
 }
 
 // What its household's flat fee or 100 cents are worth, or all that it asks for if that's less.
-pub fn least_amount(budget: Budget, request: Int) -> Int {
+pub fn small_part_limit(budget: Budget, request: Int) -> Int {
   asked = budget.requests[request]
   tariff = budget.households[asked.household].tariff
   min((max(tariff.flat_fee, 100) * tariff.rate.received).ceil_div(tariff.rate.sent), asked.amount)
 }
 
-// For each request: all of it, just its least amount, or less than that.
+// For each request: all of it, just its small-part limit, or less than that.
 pub fn mixed_amounts(budget: Budget, seed: u64) -> List<Int> {
   var rng = random.new(seed)
   List.filled_by(budget.requests.size, at => {
-    (asked, least) = (budget.requests[at], least_amount(budget, at))
+    asked = budget.requests[at]
     if asked.kind == :bill { return Int(asked.amount) }
-    smallest = smallest_part(budget, at)
-    [Int(asked.amount), least, least - 1, smallest, smallest - 1, rng.below(least)][rng.below(6)]
+    (small, crumb) = (small_part_limit(budget, at), crumb_limit(budget, at))
+    [Int(asked.amount), small, small - 1, crumb, crumb - 1, rng.below(small)][rng.below(6)]
   })
 }
 
@@ -179,7 +179,7 @@ pub fn most_left_over(budget: Budget, amounts: [Int]) -> Int? {
 }
 
 pub fn has_crumb(budget: Budget, amounts: [Int]) -> Bool {
-  any at, amount in amounts { 0 < amount < smallest_part(budget, at) }
+  any at, amount in amounts { 0 < amount < crumb_limit(budget, at) }
 }
 
 fn best_after(budget: Budget, amounts: [Int], chosen: [Int]) -> Int? {
@@ -223,17 +223,17 @@ fn left_over(budget: Budget, amounts: [Int], chosen: [Int]) -> Int? {
   for on, wages in budget.paydays {
     held += wages.pay - wages.keep
     for household, recipient in budget.households {
-      var total = 0, carries_least = false, has_small_part = false
+      var total = 0, has_carrier = false, has_small_part = false
       for at, request in budget.requests {
         if request.household != household or amounts[at] == 0 { continue }
-        if amounts[at] < least_amount(budget, at) { has_small_part = true }
+        if amounts[at] < small_part_limit(budget, at) { has_small_part = true }
         if chosen[at] != on { continue }
         total += amounts[at]
-        if amounts[at] >= least_amount(budget, at) { carries_least = true }
+        if amounts[at] >= small_part_limit(budget, at) { has_carrier = true }
       }
 
       if total == 0 { continue }
-      if not carries_least { return none }
+      if not has_carrier { return none }
       could_gain = rounds(recipient.tariff) or has_small_part
       if could_gain and passes_over(budget, chosen, household, on) { return none }
       held -= transfer_cost(recipient.tariff, total)

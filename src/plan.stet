@@ -66,7 +66,7 @@ spec fn arrival(budget: Budget, promise: Promise) -> Int {
     + budget.households[promise.household].days_to_arrive
 }
 
-// Every transfer carries a request that gets its least amount or more.
+// Every transfer carries a request that gets its small-part limit or more.
 spec fn no_small_part_is_alone(budget: Budget, promises: [Promise?]) -> Bool {
   promises.size == budget.requests.size and every at in 0..promises.size {
     if promises[at] is some(promise) { has_ride(promise, promises, budget) }

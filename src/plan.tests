@@ -47,7 +47,7 @@ test "promises that she can't afford are refused" {
   expect plan == empty_plan()
 }
 
-test "a transfer is refused unless it carries a request's least amount" {
+test "a transfer is refused unless it carries a request's small-part limit" {
   var plan = Plan.empty(
     budget_of(
       [payday(1, 100_00), payday(8, 100_00)],

@@ -182,7 +182,7 @@ test "if there isn't 100 cents for each need of a rank, the first in line share 
 
 // The bill goes early to carry the first need's part, which leaves nothing on the first payday. The
 // last need can carry that part instead.
-test "a need gets its least amount if a later one of its rank frees the money for it" {
+test "a need gets its small-part limit if a later one of its rank frees the money for it" {
   requests = [
     bill(100_00, due: 8),
     need(60_00, due: 1),

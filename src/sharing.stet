@@ -60,14 +60,15 @@ fn share_among(edit scheduler: Scheduler, needs: [Size], routes: Routes) {
   claim keeps_bills(scheduler.plan, old scheduler.plan)
   claim scheduler.owns_up(old scheduler) and searches_only_if_allowed(routes)
 
-  give_least_amounts(edit scheduler, needs, routes)
-  sharers = give_smallest_parts(edit scheduler, needs, routes)
+  give_small_part_limits(edit scheduler, needs, routes)
+  sharers = give_crumb_limits(edit scheduler, needs, routes)
   raise_together(edit scheduler, sharers, routes)
   raise_one_by_one(edit scheduler, sharers, routes)
 }
 
-// When money is too short to give everyone their least amount, the first in line get it.
-fn give_least_amounts(edit scheduler: Scheduler, needs: [Size], routes: Routes) {
+// Gives each need enough to travel alone. When money is too short for that, the first in line get
+// it.
+fn give_small_part_limits(edit scheduler: Scheduler, needs: [Size], routes: Routes) {
   proved require are_flexible(scheduler.plan.budget, needs)
   claim keeps_bills(scheduler.plan, old scheduler.plan)
   claim scheduler.owns_up(old scheduler) and searches_only_if_allowed(routes)
@@ -76,9 +77,9 @@ fn give_least_amounts(edit scheduler: Scheduler, needs: [Size], routes: Routes) 
     var may_free_money = false
     for need in needs {
       request = copy scheduler.plan.budget.requests[need]
-      least = scheduler.plan.budget.least_amount(request)
-      if amount_of(scheduler.plan.promises[need]) >= least { continue }
-      if scheduler.try_amount(need, least, routes)
+      limit = scheduler.plan.budget.small_part_limit(request)
+      if amount_of(scheduler.plan.promises[need]) >= limit { continue }
+      if scheduler.try_amount(need, limit, routes)
           and sends_small_part(scheduler.plan, request.household) {
         may_free_money = true
       }
@@ -101,9 +102,9 @@ fn sends_small_part(plan: Plan, household: Size) -> Bool {
   false
 }
 
-// Those that still have nothing get their smallest parts, in order, if there's a transfer to ride
+// Those that still have nothing get their crumb limits, in order, if there's a transfer to ride
 // in. Returns all the needs that then have something.
-fn give_smallest_parts(edit scheduler: Scheduler, needs: [Size], routes: Routes) -> List<Size> {
+fn give_crumb_limits(edit scheduler: Scheduler, needs: [Size], routes: Routes) -> List<Size> {
   proved require are_flexible(scheduler.plan.budget, needs)
   claim keeps_bills(scheduler.plan, old scheduler.plan)
   claim scheduler.owns_up(old scheduler) and searches_only_if_allowed(routes)
@@ -111,8 +112,8 @@ fn give_smallest_parts(edit scheduler: Scheduler, needs: [Size], routes: Routes)
 
   var sharers = List<Size>()
   for need in needs {
-    smallest = scheduler.plan.budget.smallest_part(scheduler.plan.budget.requests[need])
-    if scheduler.plan.promises[need] is not none or scheduler.try_amount(need, smallest, routes) {
+    limit = scheduler.plan.budget.crumb_limit(scheduler.plan.budget.requests[need])
+    if scheduler.plan.promises[need] is not none or scheduler.try_amount(need, limit, routes) {
       sharers.push(need)
     }
   }

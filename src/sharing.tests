@@ -26,14 +26,14 @@ fn sharers(plan: Plan, rank: Int) -> List<Int> {
   })
 }
 
-// This fraction of a need, or else what it starts from: its least amount, or its smallest part if
+// This fraction of a need, or else what it starts from: its small-part limit, or its crumb limit if
 // it has less than that.
 fn share(plan: Plan, need: Int, numerator: Int, denominator: Int) -> Int {
-  (asked, least) = (plan.budget.requests[need].amount, model.least_amount(plan.budget, need))
-  start = if amount_of(plan.promises[need]) >= least {
-    least
+  (asked, limit) = (plan.budget.requests[need].amount, model.small_part_limit(plan.budget, need))
+  start = if amount_of(plan.promises[need]) >= limit {
+    limit
   } else {
-    model.smallest_part(plan.budget, need)
+    model.crumb_limit(plan.budget, need)
   }
 
   min(asked, max(asked * numerator / denominator, start))
@@ -58,8 +58,8 @@ fn after_turns(budget: Budget, width: Int = years.exhaustive_width) -> Plan {
   planner.take_turns(budget, width).plan
 }
 
-// Each need's part can be sent without the lower ranks, and one more unit, its smallest part or
-// its least amount couldn't be.
+// Each need's part can be sent without the lower ranks, and one more unit, its crumb limit or
+// its small-part limit couldn't be.
 fn expect_all_that_is_left(plan: Plan, most_left_over: fn(Budget, [Int]) -> Int?) {
   for need, request in plan.budget.requests {
     if request.kind != :flexible { continue }
@@ -68,7 +68,11 @@ fn expect_all_that_is_left(plan: Plan, most_left_over: fn(Budget, [Int]) -> Int?
 
     sent = amounts[need]
     if sent == request.amount { continue }
-    for more in [1, model.smallest_part(plan.budget, need), model.least_amount(plan.budget, need)] {
+    for more in [
+      1,
+      model.crumb_limit(plan.budget, need),
+      model.small_part_limit(plan.budget, need),
+    ] {
       amounts[need] = max(sent + 1, more)
       expect most_left_over(plan.budget, amounts) is none
     }
@@ -92,15 +96,15 @@ test "and so does each repeat" (seed: u64) {
   expect_all_that_is_left(after_turns(years.repeating_budget(seed)), years.most_left_over)
 }
 
-test "the needs of a rank get their least amounts in order, and then their smallest parts" (
+test "the needs of a rank get their small-part limits in order, and then their crumb limits" (
   seed: u64,
 ) {
   for offset in 0..u64(10) {
     plan = after_turns(crowded(model.small_budget(seed +% offset)))
     for rank in 1..=2 {
       var amounts = without_lower_ranks(plan, rank - 1)
-      expect_in_order(plan, rank, edit amounts, model.least_amount)
-      expect_in_order(plan, rank, edit amounts, model.smallest_part)
+      expect_in_order(plan, rank, edit amounts, model.small_part_limit)
+      expect_in_order(plan, rank, edit amounts, model.crumb_limit)
     }
   }
 }
@@ -218,7 +222,7 @@ test "she holds nothing that a short need could have in a transfer that's going 
     for need, request in budget.requests {
       var amounts = amounts_sent(plan)
       if request.kind != :flexible or amounts[need] == request.amount { continue }
-      amounts[need] = max(amounts[need] + 1, model.smallest_part(budget, need))
+      amounts[need] = max(amounts[need] + 1, model.crumb_limit(budget, need))
       expect not model.fits_in_transfers(budget, sums_sent(plan), amounts)
     }
   }
@@ -256,7 +260,7 @@ test "it goes by rank, and within a rank no need goes short for another's larger
         if request.rank > asked.rank { amounts[other] = before[other] }
       }
 
-      amounts[need] = max(amounts[need] + 1, model.smallest_part(budget, need))
+      amounts[need] = max(amounts[need] + 1, model.crumb_limit(budget, need))
       if amounts[need] > asked.amount { continue }
       expect not model.fits_in_transfers(budget, sums_sent(plan), amounts)
 

@@ -177,7 +177,7 @@ pub fn most_left_over(budget: Budget, amounts: [Int]) -> Int? {
 
 fn without_small_parts(budget: Budget, amounts: [Int]) -> List<Int> {
   List.filled_by(amounts.size, at => {
-    if amounts[at] < model.least_amount(budget, at) { 0 } else { amounts[at] }
+    if amounts[at] < model.small_part_limit(budget, at) { 0 } else { amounts[at] }
   })
 }
 

@@ -13,6 +13,13 @@ test "a caller can read a budget, plan it and get what the command prints" {
   expect sendhome.read_budget("") fails sendhome.Invalid { .. }
 }
 
+test "a caller can ask for a request's two limits, by their present and former names" {
+  budget = sendhome.read_budget(family)
+  roof = budget.requests[4]
+  expect budget.crumb_limit(roof) == 56_25 and budget.smallest_part(roof) == 56_25
+  expect budget.small_part_limit(roof) == 280_69 and budget.least_amount(roof) == 280_69
+}
+
 fn january(day: u8) -> Date { Date { year: 2027, month: 1, day } }
 
 test "a caller can build a budget, and get its answers, transfers, totals and offers" {

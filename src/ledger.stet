@@ -6,7 +6,7 @@ import ./money { Amount, PositiveAmount, Price, max_amount }
 pub data Promise { household: Size, payday: Size, amount: PositiveAmount }
 
 // `delivers` is in the household's currency. It includes `extra`, which was added to make a round
-// sum and belongs to no request.
+// sum and belongs to no request. It's 0 until rounding.stet sets it.
 pub data Transfer { household: Size, delivers: PositiveAmount, price: Price, extra: Amount = 0 }
 
 // One payday. `held` is what remains afterward, apart from what she keeps for herself.
@@ -155,67 +155,4 @@ fn transfers_on(budget: Budget, promises: [Promise], payday: Size) -> List<Trans
   }
 
   transfers
-}
-
-// The transfer is a multiple of any `round_to` that its household has. Or else the next multiple is
-// too large, or would cost more than she holds on this payday or a later one.
-pub spec fn is_round_if_affordable(
-  statements: [Statement],
-  budget: Budget,
-  payday: Int,
-  at: Int,
-) -> Bool {
-  statement = statements.get(payday) else return false
-  transfer = statement.transfers.get(at) else return false
-  household = budget.households.get(transfer.household) else return false
-  step = household.round_to else return true
-  round_sum = (transfer.delivers / step + 1) * step
-  cost = household.tariff.cost(round_sum)
-  transfer.delivers % step == 0
-    or round_sum > max_amount
-    or cost > max_amount
-    or any later in payday..statements.size {
-      statements[later].held + transfer.price.sent + transfer.price.fee < cost
-    }
-}
-
-// Rounds one of a payday's transfers up, and pays for that from what she holds. If she'd then run
-// short, on that payday or a later one, it stays as it is.
-pub fn round_up(
-  edit statements: List<Statement>,
-  budget: Budget,
-  promises: ProofOnly<List<Promise>>,
-  payday: Size,
-  at: Size,
-) {
-  proved require accounts_for(statements, budget, promises)
-  require payday < statements.size, at < statements[payday].transfers.size
-  claim accounts_for(statements, budget, promises)
-  claim is_round_if_affordable(statements, budget, payday, at)
-
-  // The other transfers stay as they were, and she never holds more.
-  claim every on, before in old statements {
-    statements[on].held <= before.held
-      and statements[on].transfers.size == before.transfers.size
-      and every other, transfer in before.transfers {
-        on == payday and other == at or statements[on].transfers[other] == transfer
-      }
-  }
-
-  transfer = statements[payday].transfers[at]
-  rounded = rounded_up(transfer, budget.households[transfer.household]) else return
-  cost = rounded.price.total() - transfer.price.total()
-  if statements[payday..].any(statement => statement.held < cost) { return }
-
-  statements[payday].transfers[at] = rounded
-  for later in payday..statements.size { statements[later].held -= cost }
-}
-
-// Returns none if there's nothing to round, or if the round sum or its price is too large.
-fn rounded_up(transfer: Transfer, household: Household) -> Transfer? {
-  step = try household.round_to
-  if transfer.delivers % step == 0 { return none }
-  extra = step - transfer.delivers % step
-  delivers = try PositiveAmount.of(transfer.delivers + extra)
-  Transfer { ..transfer, delivers, price: try household.tariff.price(delivers), extra }
 }

@@ -1,11 +1,11 @@
 // A plan, and the rules that every plan keeps. The planner only proposes changes, so however it
 // searches, it can't break them.
+part rounding
+
 import time { Date }
-import ./budget { Budget, Request }
-import ./ledger {
-  Promise, Statement, Transfer, accounts_for, can_afford, held_before, is_round_if_affordable,
-}
-import ./money { Amount, PositiveAmount }
+import ./budget { Budget, Household, Request }
+import ./ledger { Promise, Statement, Transfer, accounts_for, can_afford, held_before }
+import ./money { Amount, PositiveAmount, max_amount }
 
 // `promises` has an entry for each request, and `statements` one for each payday.
 pub type Plan {
@@ -147,28 +147,6 @@ pub fn Plan.revise(edit self, promises: [Promise?]) -> Bool {
   @statements = ledger.settle(@budget, promises.filter_map(promise => promise)) else return false
   @promises = copy promises
   true
-}
-
-// No transfer is left unrounded that she could still afford to round.
-pub spec fn is_rounded(plan: Plan) -> Bool {
-  every payday, statement in plan.statements {
-    every at in 0..statement.transfers.size {
-      is_round_if_affordable(plan.statements, plan.budget, payday, at)
-    }
-  }
-}
-
-// Rounds up each transfer that the leftovers allow, the earliest first.
-pub fn Plan.round_up(edit self) {
-  claim identical(@budget, old @budget) and @promises == old @promises
-  claim is_rounded(self)
-
-  spec made = @promises.filter_map(promise => promise)
-  for payday in 0..@statements.size {
-    for at in 0..@statements[payday].transfers.size {
-      ledger.round_up(edit @statements, @budget, proof_only(made), payday, at)
-    }
-  }
 }
 
 fn meets_terms(promise: Promise, request: Request, budget: Budget) -> Bool {

@@ -2,7 +2,7 @@
 // still holds, and then rounding. The bills are decided here.
 import ./budget { Budget }
 import ./money { Amount }
-import ./plan { Plan, is_rounded }
+import ./plan { Plan, is_rounded_where_affordable }
 import ./scheduler { Scheduler, amount_of, fits_on_last_paydays, no_search_gave_up }
 import ./search { Width }
 import ./sharing { keeps_bills }
@@ -17,7 +17,7 @@ pub data Proposal { plan: Plan, is_exhaustive: Bool }
 pub fn make_plan(budget: Budget, width: Width = default_width) -> Proposal {
   claim identical(result.plan.budget, budget)
   claim every request in 0..budget.requests.size { had_its_chance(result.plan, request) }
-  claim is_rounded(result.plan)
+  claim is_rounded_where_affordable(result.plan)
 
   // She's told if any search gave up without trying everything, or if the last one, which settles
   // the fees, was cut short at all.

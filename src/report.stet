@@ -6,7 +6,7 @@ import ./budget { Request }
 import ./ledger { Transfer }
 import ./money { Currency, Price }
 import ./offers { Offer }
-import ./plan { Plan }
+import ./plan { Plan, is_round }
 
 pub fn text(plan: Plan) -> Text {
   [paydays_section(plan), answers_section(plan), totals_section(plan)].join("\n")
@@ -39,7 +39,7 @@ fn instruction(plan: Plan, payday: Size, transfer: Transfer) -> Text {
       + "{household.currency.show(transfer.delivers)} for {purposes.join(", ")}"
   if transfer.extra > 0 {
     line += ", plus {household.currency.show(transfer.extra)} to round up"
-  } else if household.round_to is some(step) and transfer.delivers % step != 0 {
+  } else if not is_round(transfer, household) {
     line += ", not rounded up"
   }
 

@@ -173,11 +173,10 @@ test "no need goes short because another of its rank has a larger fraction" (see
   }
 }
 
+const one_need_stops_rising: Str = embed "cases/one_need_stops_rising.json"
+
 test "needs go on rising when another that's due on the same payday can't" {
-  expect_no_favorites(
-    after_turns(crowded(years.year_without_limits(17770517507418969680))),
-    rank: 2,
-  )
+  expect_no_favorites(after_turns(budget_file.read(one_need_stops_rising)), rank: 2)
 }
 
 // A narrow search can stop a need too soon, so its second try has to come before the lower ranks.

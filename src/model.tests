@@ -1,97 +1,8 @@
-// A slow, plain model of what she can afford. It calls none of the library's logic.
-import random
+// A slow, plain model of what she can afford, which tries every payday for every request. It calls
+// none of the library's logic.
 import time
-import ./budget { Budget, Household, Payday, Request }
-import ./money { Rate, Tariff }
-import ./samples { bill, budget_of, home, need, payday }
-
-// A small budget in which money is short, ranks tie and fees matter. Requests aren't in any order.
-// Its figures are multiples of a step, so that they often fit exactly, whatever their size.
-pub fn small_budget(seed: u64) -> Budget {
-  var rng = random.new(seed), paydays = List<Payday>(), spare = 0
-  step = [1, 20, 50][rng.below(3)]
-  for week in 0..1 + rng.below(4) {
-    pay = rng.below(120)
-    keep = rng.below(min(spare + pay, 40) + 1)
-    spare += pay - keep
-    paydays.push(payday(1 + 7 * week, pay * step, keep * step))
-  }
-
-  var households = List<Household>()
-  for _ in 0..1 + rng.below(3) {
-    var household = home(flat_fee: step * rng.below(15), days_to_arrive: u16(rng.below(4)))
-    if rng.below(3) == 0 {
-      household.tariff.rate = Rate { sent: 1 + rng.below(3), received: 1 + rng.below(7) }
-      household.tariff.percent_fee = rng.below(2000)
-    }
-
-    households.push(household)
-  }
-
-  var requests = List<Request>()
-  for _ in 0..2 + rng.below(6) {
-    (amount, due) = (step * (1 + rng.below(50)), 1 + rng.below(7 * paydays.size + 3))
-    (rank, household) = (1 + rng.below(3), rng.below(households.size))
-    requests.push(
-      if rng.below(5) < 3 {
-        bill(amount, due, rank, household)
-      } else {
-        need(amount, due, rank, household)
-      }
-    )
-  }
-
-  if rng.below(2) == 0 { limit_early_money(edit requests, 15, edit rng) }
-  budget_of(paydays, households, requests)
-}
-
-// Fees take most of her money, and the lower a need's rank, the less it asks for. So a low one can
-// often have a transfer that a high one couldn't afford.
-pub fn costly_budget(seed: u64) -> Budget {
-  var rng = random.new(seed), requests = List<Request>()
-  paydays = List.filled_by(1 + rng.below(3), week => payday(1 + 7 * week, 20_00 + rng.below(40_00)))
-  households = List.filled_by(1 + rng.below(2), _ => {
-    var household = home(20_00 + rng.below(10_00))
-    if rng.below(2) == 0 {
-      household.tariff.rate = Rate { sent: 2 + rng.below(3), received: 2 + rng.below(3) }
-      household.tariff.percent_fee = rng.below(2000)
-    }
-
-    household
-  })
-
-  for _ in 0..3 + rng.below(6) {
-    (rank, household) = (1 + rng.below(3), rng.below(households.size))
-    (amount, due) = (1 + rng.below([90_00, 50_00, 6_00][rank - 1]), 1 + rng.below(7 * paydays.size))
-    requests.push(
-      if rng.below(8) == 0 {
-        bill(amount, due, rank, household)
-      } else {
-        need(amount, due, rank, household)
-      }
-    )
-  }
-
-  if rng.below(2) == 0 { limit_early_money(edit requests, 15, edit rng) }
-  budget_of(paydays, households, requests)
-}
-
-// Gives about half of the requests a `days_early` that's less than `days`.
-pub fn limit_early_money(edit requests: List<Request>, days: Int, edit rng: random.Rng) {
-  for edit request in requests {
-    if rng.below(2) == 0 { request.days_early = u16(rng.below(days)) }
-  }
-}
-
-// Gives most of the households a `round_to`, which may be tiny or more than she could ever send.
-pub fn with_rounding(budget: Budget, seed: u64) -> Budget {
-  var rng = random.new(seed +% 1), households = copy budget.households
-  for edit household in households {
-    if rng.below(4) > 0 { household.round_to = 1 + rng.below(10.pow(1 + rng.below(6))) }
-  }
-
-  Budget.new(budget.currency, budget.paydays, households, budget.requests)
-}
+import ./budget { Budget }
+import ./money { Tariff }
 
 // `sums[payday][household]` is what goes there then. Each in turn is rounded up, and put back if
 // she could no longer get through every payday.
@@ -158,17 +69,6 @@ pub fn small_part_limit(budget: Budget, request: Int) -> Int {
   asked = budget.requests[request]
   tariff = budget.households[asked.household].tariff
   min((max(tariff.flat_fee, 100) * tariff.rate.received).ceil_div(tariff.rate.sent), asked.amount)
-}
-
-// For each request: all of it, just its small-part limit, or less than that.
-pub fn mixed_amounts(budget: Budget, seed: u64) -> List<Int> {
-  var rng = random.new(seed)
-  List.filled_by(budget.requests.size, at => {
-    asked = budget.requests[at]
-    if asked.kind == :bill { return Int(asked.amount) }
-    (small, crumb) = (small_part_limit(budget, at), crumb_limit(budget, at))
-    [Int(asked.amount), small, small - 1, crumb, crumb - 1, rng.below(small)][rng.below(6)]
-  })
 }
 
 // The most that she can have left after sending these amounts, or none if she can't send them. It

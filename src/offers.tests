@@ -1,9 +1,9 @@
 import ./budget { Payday, Request }
+import ./generators { repeating_budget, small_budget, year_budget }
 import ./model
 import ./planner
 import ./repeats { repeats_of }
 import ./samples { bill, budget_of, day, home, need, payday, rounding_to }
-import ./years
 
 fn weekly() -> List<Payday> {
   [payday(1, 50_00), payday(8, 50_00), payday(15, 50_00), payday(22, 50_00)]
@@ -121,7 +121,7 @@ test "no date is offered past the end of the calendar" {
 const most_lost_to_rounding = 3
 
 test "all that goes to a household on a payday is quoted at the cost of one transfer" (seed: u64) {
-  for budget in [model.small_budget(seed), years.year_budget(seed), years.repeating_budget(seed)] {
+  for budget in [small_budget(seed), year_budget(seed), repeating_budget(seed)] {
     plan = planner.make_plan(budget).plan
     late = late_offers(plan)
     for on, statement in plan.statements {

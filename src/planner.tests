@@ -1,11 +1,12 @@
 import ./budget { Household, Payday, Request }
+import ./generators { exhaustive_width, repeating_budget, small_budget, with_rounding, year_budget }
 import ./model
 import ./money { Rate, max_amount }
 import ./plan { Answer }
 import ./samples {
   amounts_sent, at_most_early, bill, budget_of, day, home, need, payday, rounding_to, sums_sent,
 }
-import ./years
+import ./year_model
 
 fn answers(paydays: [Payday], households: [Household], requests: [Request]) -> List<Answer> {
   plan = make_plan(budget_of(paydays, households, requests)).plan
@@ -333,7 +334,7 @@ const budgets_per_seed: u64 = 10
 
 test "a bill is unmet only if no paydays at all could pay it with those ahead of it" (seed: u64) {
   for offset in 0..budgets_per_seed {
-    budget = model.small_budget(seed +% offset)
+    budget = small_budget(seed +% offset)
     sent = amounts_sent(make_plan(budget).plan)
     var ahead = List.filled(sent.size, 0)
     for at in model.pecking_order(budget) {
@@ -347,7 +348,7 @@ test "a bill is unmet only if no paydays at all could pay it with those ahead of
 
 test "no other choice of paydays costs less" (seed: u64) {
   for offset in 0..budgets_per_seed {
-    budget = model.small_budget(seed +% offset)
+    budget = small_budget(seed +% offset)
     turns = take_turns(budget, default_width)
     expect turns.is_exhaustive
     expect model.most_left_over(budget, amounts_sent(turns.plan)) == turns.plan.totals().left_over
@@ -355,7 +356,7 @@ test "no other choice of paydays costs less" (seed: u64) {
 }
 
 test "dropping everything of a lower rank changes no bill's fate, at any width" (seed: u64) {
-  budget = model.small_budget(seed)
+  budget = small_budget(seed)
   (rank, width) = (each(1, 2), each(1, 2, default_width))
   higher = budget_of(
     budget.paydays,
@@ -394,14 +395,14 @@ fn refused_amounts(plan: Plan) -> List<List<Int>> {
 test "over a year, a bill is unmet only if it can't be paid, and no other transfers cost less" (
   seed: u64,
 ) {
-  budget = years.year_budget(seed)
-  turns = take_turns(budget, years.exhaustive_width)
+  budget = year_budget(seed)
+  turns = take_turns(budget, exhaustive_width)
   expect turns.is_exhaustive
   expect_the_best(turns.plan)
 }
 
 test "a narrow search finds the same, or else says that it was cut short" (seed: u64) {
-  for budget in [years.year_budget(seed), years.repeating_budget(seed), model.small_budget(seed)] {
+  for budget in [year_budget(seed), repeating_budget(seed), small_budget(seed)] {
     for width in [1, 2, 10, default_width] {
       turns = take_turns(budget, width)
       if turns.is_exhaustive { expect_the_best(turns.plan) }
@@ -410,24 +411,27 @@ test "a narrow search finds the same, or else says that it was cut short" (seed:
 }
 
 test "the plan is still the best when a household has no flat fee" (seed: u64) {
-  for budget in [years.year_budget(seed), years.repeating_budget(seed)] {
+  for budget in [year_budget(seed), repeating_budget(seed)] {
     var households = copy budget.households
     households[0].tariff.flat_fee = 0
     free = budget_of(budget.paydays, households, budget.requests)
-    expect_the_best(take_turns(free, years.exhaustive_width).plan)
+    expect_the_best(take_turns(free, exhaustive_width).plan)
   }
 }
 
 fn expect_the_best(plan: Plan) {
-  for amounts in refused_amounts(plan) { expect years.most_left_over(plan.budget, amounts) is none }
-  expect years.most_left_over(plan.budget, amounts_sent(plan)) == plan.totals().left_over
+  for amounts in refused_amounts(plan) {
+    expect year_model.most_left_over(plan.budget, amounts) is none
+  }
+
+  expect year_model.most_left_over(plan.budget, amounts_sent(plan)) == plan.totals().left_over
 }
 
 test "however narrow the search, a bill is paid if each could go on its last payday" (seed: u64) {
   for width in [1, 2, 10] {
-    plan = make_plan(years.year_budget(seed), width).plan
+    plan = make_plan(year_budget(seed), width).plan
     for amounts in refused_amounts(plan) {
-      expect not years.fits_on_last_paydays(plan.budget, amounts)
+      expect not year_model.fits_on_last_paydays(plan.budget, amounts)
     }
   }
 }
@@ -435,12 +439,12 @@ test "however narrow the search, a bill is paid if each could go on its last pay
 test "however narrow the search, a bill is paid if what she holds covers a transfer for it" (
   seed: u64,
 ) {
-  budget = years.year_budget(seed)
+  budget = year_budget(seed)
   var scheduler = Scheduler.new(budget, width: 1)
   for at in model.pecking_order(budget) {
     request = budget.requests[at]
     if request.kind != :bill { continue }
-    on = years.last_payday(budget, at) else continue
+    on = year_model.last_payday(budget, at) else continue
     spare = scheduler.plan.statements[on..].map(statement => statement.held).min() else 0
     cost = model.transfer_cost(budget.households[request.household].tariff, request.amount)
     expect scheduler.try_amount(at, request.amount, :any_found)
@@ -453,7 +457,7 @@ test "however narrow the search, a bill is paid if what she holds covers a trans
 const most_lost_to_rounding = 3
 
 test "money leaves as late as its transfer can, in the last transfer that's in time" (seed: u64) {
-  budget = years.year_budget(seed)
+  budget = year_budget(seed)
   plan = make_plan(budget, width: each(1, default_width)).plan
   for on, statement in plan.statements {
     for transfer in statement.transfers {
@@ -463,7 +467,7 @@ test "money leaves as late as its transfer can, in the last transfer that's in t
         if request.household != transfer.household { continue }
         if promise.payday == on { expect model.may_go_on(budget, at, on) }
         if promise.payday < on { expect not model.arrives_in_time(budget, at, on) }
-        if promise.payday == on and years.last_payday(budget, at) == on { cannot_wait = true }
+        if promise.payday == on and year_model.last_payday(budget, at) == on { cannot_wait = true }
       }
 
       expect cannot_wait
@@ -475,8 +479,8 @@ test "rounding changes no request's amount or date, and is done wherever she can
   seed: u64,
 ) {
   width = each(1, default_width)
-  for plain in [model.small_budget(seed), years.year_budget(seed), years.repeating_budget(seed)] {
-    budget = model.with_rounding(plain, seed)
+  for plain in [small_budget(seed), year_budget(seed), repeating_budget(seed)] {
+    budget = with_rounding(plain, seed)
     (exact, rounded) = (make_plan(plain, width), make_plan(budget, width))
     expect rounded.plan.promises == exact.plan.promises
     expect rounded.is_exhaustive == exact.is_exhaustive

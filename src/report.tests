@@ -2,12 +2,11 @@
 // plan that was proved. Nothing here uses the library's own formatting.
 import time { Date }
 import ./budget { Budget, Household, Request }
+import ./generators { repeating_budget, small_budget, with_rounding, year_budget }
 import ./ledger { Statement }
-import ./model
 import ./money { Amount, Decimals }
 import ./plan { Answer, Totals }
 import ./planner
-import ./years
 
 // The lines that haven't been read yet.
 type Page { lines: List<Text> }
@@ -203,22 +202,22 @@ fn with_names(budget: Budget, decimals: Int) -> Budget {
 
 test "the printed plan reads back as the plan, whatever decimals the currencies have" (seed: u64) {
   for decimals in 0..=3 {
-    budget = with_names(model.small_budget(seed +% u64(decimals)), decimals)
+    budget = with_names(small_budget(seed +% u64(decimals)), decimals)
     expect_to_read_back(planner.make_plan(budget).plan)
   }
 }
 
 test "so does the plan for a whole year" (seed: u64, decimals: Decimals) {
-  expect_to_read_back(planner.make_plan(with_names(years.year_budget(seed), decimals)).plan)
+  expect_to_read_back(planner.make_plan(with_names(year_budget(seed), decimals)).plan)
 }
 
 test "and so does one with repeats" (seed: u64, decimals: Decimals) {
-  expect_to_read_back(planner.make_plan(with_names(years.repeating_budget(seed), decimals)).plan)
+  expect_to_read_back(planner.make_plan(with_names(repeating_budget(seed), decimals)).plan)
 }
 
 test "and one with round sums" (seed: u64, decimals: Decimals) {
-  for plain in [model.small_budget(seed), years.repeating_budget(seed)] {
-    budget = with_names(model.with_rounding(plain, seed), decimals)
+  for plain in [small_budget(seed), repeating_budget(seed)] {
+    budget = with_names(with_rounding(plain, seed), decimals)
     expect_to_read_back(planner.make_plan(budget).plan)
   }
 }

@@ -1,10 +1,10 @@
-import ./model
+import ./generators { exhaustive_width, mixed_amounts, small_budget, year_budget }
 import ./samples { bill, budget_of, home, need, payday }
-import ./years
+import ./year_model
 
 // The payday on which each of these amounts leaves, if they can all be sent.
 fn paydays_for(budget: Budget, amounts: [Amount]) -> List<Size?>? {
-  var scheduler = Scheduler.new(budget, years.exhaustive_width)
+  var scheduler = Scheduler.new(budget, exhaustive_width)
   if not scheduler.try_amounts(amounts, :any_found) { return none }
   scheduler.plan.promises.map(promise => promise?.payday)
 }
@@ -23,17 +23,17 @@ test "a small part rides with an earlier bill or a later one, whichever she can 
 }
 
 test "small parts are sent just when the model can send them, and as cheaply" (seed: u64) {
-  for budget in [model.small_budget(seed), years.year_budget(seed)] {
-    var scheduler = Scheduler.new(budget, years.exhaustive_width)
+  for budget in [small_budget(seed), year_budget(seed)] {
+    var scheduler = Scheduler.new(budget, exhaustive_width)
     var amounts = List.filled(budget.requests.size, 0)
-    for at, amount in model.mixed_amounts(budget, seed) {
+    for at, amount in mixed_amounts(budget, seed) {
       amounts[at] = amount
-      is_affordable = years.most_left_over(budget, amounts) is not none
+      is_affordable = year_model.most_left_over(budget, amounts) is not none
       expect scheduler.try_amount(at, amount, :any_found) == is_affordable
       if not is_affordable { amounts[at] = 0 }
     }
 
     scheduler.cut_fees()
-    expect years.most_left_over(budget, amounts) == scheduler.plan.totals().left_over
+    expect year_model.most_left_over(budget, amounts) == scheduler.plan.totals().left_over
   }
 }

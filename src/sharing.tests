@@ -1,10 +1,14 @@
 // What flexible needs get, judged by what the models say that she can afford.
 import ./budget { Request }
 import ./budget_file
+import ./generators {
+  costly_budget, crowded, exhaustive_width, repeating_budget, short_budgets, small_budget,
+  year_budget,
+}
 import ./model
 import ./planner
 import ./samples { amounts_sent, sums_sent }
-import ./years
+import ./year_model
 
 // The plan's amounts without the flexible needs that rank below this one.
 fn without_lower_ranks(plan: Plan, rank: Int) -> List<Int> {
@@ -39,22 +43,8 @@ fn share(plan: Plan, need: Int, numerator: Int, denominator: Int) -> Int {
   min(asked, max(asked * numerator / denominator, start))
 }
 
-// Makes most of the requests flexible, and of two ranks, so that many have to share.
-fn crowded(budget: Budget) -> Budget {
-  requests = List.filled_by(budget.requests.size, at => {
-    request = budget.requests[at]
-    Request {
-      ..request,
-      kind: if at % 4 == 0 { :bill } else { :flexible },
-      rank: 1 + request.rank / 3,
-    }
-  })
-
-  Budget.new(budget.currency, budget.paydays, budget.households, requests)
-}
-
 // The plan once every rank has had its turn, before what she still holds is shared out.
-fn after_turns(budget: Budget, width: Int = years.exhaustive_width) -> Plan {
+fn after_turns(budget: Budget, width: Int = exhaustive_width) -> Plan {
   planner.take_turns(budget, width).plan
 }
 
@@ -81,7 +71,7 @@ fn expect_all_that_is_left(plan: Plan, most_left_over: fn(Budget, [Int]) -> Int?
 
 test "a flexible need gets all that's left by those ahead of it or beside it" (seed: u64) {
   for offset in 0..u64(10) {
-    budget = model.small_budget(seed +% offset)
+    budget = small_budget(seed +% offset)
     for variant in [budget, crowded(budget)] {
       expect_all_that_is_left(after_turns(variant, planner.default_width), model.most_left_over)
     }
@@ -89,18 +79,18 @@ test "a flexible need gets all that's left by those ahead of it or beside it" (s
 }
 
 test "so it does over a whole year" (seed: u64) {
-  expect_all_that_is_left(after_turns(crowded(years.year_budget(seed))), years.most_left_over)
+  expect_all_that_is_left(after_turns(crowded(year_budget(seed))), year_model.most_left_over)
 }
 
 test "and so does each repeat" (seed: u64) {
-  expect_all_that_is_left(after_turns(years.repeating_budget(seed)), years.most_left_over)
+  expect_all_that_is_left(after_turns(repeating_budget(seed)), year_model.most_left_over)
 }
 
 test "the needs of a rank get their small-part limits in order, and then their crumb limits" (
   seed: u64,
 ) {
   for offset in 0..u64(10) {
-    plan = after_turns(crowded(model.small_budget(seed +% offset)))
+    plan = after_turns(crowded(small_budget(seed +% offset)))
     for rank in 1..=2 {
       var amounts = without_lower_ranks(plan, rank - 1)
       expect_in_order(plan, rank, edit amounts, model.small_part_limit)
@@ -115,21 +105,21 @@ fn expect_in_order(plan: Plan, rank: Int, edit amounts: List<Int>, part: fn(Budg
     request = plan.budget.requests[need]
     if request.kind != :flexible or request.rank != rank or amounts[need] > 0 { continue }
     amounts[need] = part(plan.budget, need)
-    if years.most_left_over(plan.budget, amounts) is none { amounts[need] = 0 }
+    if year_model.most_left_over(plan.budget, amounts) is none { amounts[need] = 0 }
     expect amount_of(plan.promises[need]) >= amounts[need]
   }
 }
 
 test "each need gets at least any fraction that its whole rank could have" (seed: u64) {
   for offset in 0..u64(10) {
-    plan = after_turns(crowded(model.small_budget(seed +% offset)))
+    plan = after_turns(crowded(small_budget(seed +% offset)))
     for rank in 1..=2 {
       needs = sharers(plan, rank)
       top = needs.map(need => plan.budget.requests[need].amount).max() else continue
       var amounts = without_lower_ranks(plan, rank)
       for level in 1..=top {
         for need in needs { amounts[need] = share(plan, need, level, top) }
-        if years.most_left_over(plan.budget, amounts) is none { break }
+        if year_model.most_left_over(plan.budget, amounts) is none { break }
         expect needs.all(need => amount_of(plan.promises[need]) >= amounts[need])
       }
     }
@@ -162,12 +152,12 @@ fn expect_no_favorites(plan: Plan, rank: Int) {
     }
 
     amounts[need] = more
-    expect years.most_left_over(budget, amounts) is none
+    expect year_model.most_left_over(budget, amounts) is none
   }
 }
 
 test "no need goes short because another of its rank has a larger fraction" (seed: u64) {
-  for budget in [model.small_budget(seed), years.year_budget(seed)] {
+  for budget in [small_budget(seed), year_budget(seed)] {
     plan = after_turns(crowded(budget))
     for rank in 1..=2 { expect_no_favorites(plan, rank) }
   }
@@ -183,7 +173,7 @@ test "needs go on rising when another that's due on the same payday can't" {
 test "dropping the lower needs changes nothing that another gets in its turn, at any width" (
   seed: u64,
 ) {
-  budget = crowded(years.year_budget(seed))
+  budget = crowded(year_budget(seed))
   requests = budget.requests.filter(request => is_above_rank_2(request))
   higher = Budget.new(budget.currency, budget.paydays, budget.households, requests)
   for width in [1, 2, 10] {
@@ -201,15 +191,6 @@ fn amounts_above_rank_2(plan: Plan) -> List<Int> {
   }
 
   amounts
-}
-
-// Budgets of every kind in which needs fall short.
-fn short_budgets(seed: u64) -> List<Budget> {
-  List.filled_by(10, offset => model.costly_budget(seed +% u64(offset))) + [
-    crowded(model.small_budget(seed)),
-    crowded(years.year_budget(seed)),
-    years.repeating_budget(seed),
-  ]
 }
 
 test "she holds nothing that a short need could have in a transfer that's going anyway" (
@@ -250,7 +231,7 @@ test "it goes by rank, and within a rank no need goes short for another's larger
   seed: u64,
 ) {
   for offset in 0..u64(20) {
-    budget = model.costly_budget(seed +% offset)
+    budget = costly_budget(seed +% offset)
     (before, plan) = (amounts_sent(after_turns(budget)), planner.make_plan(budget).plan)
     for need, asked in budget.requests {
       if asked.kind != :flexible { continue }

@@ -1,12 +1,8 @@
 import ./money { max_amount }
-import ./samples { budget_of, home, payday }
+import ./samples { budget_of, home, payday, promise }
 
 fn two_paydays() -> Budget {
   budget_of([payday(1, 100, keep: 40), payday(15, 100, keep: 40)], [home(5), home(7)], [])
-}
-
-fn promise(amount: Int, payday: Int, household: Int = 0) -> Promise {
-  Promise { household, payday, amount }
 }
 
 test "promises to one household on one payday share a transfer and its fee" {

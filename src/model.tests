@@ -57,6 +57,10 @@ pub fn transfer_cost(tariff: Tariff, amount: Int) -> Int {
   sent + tariff.flat_fee + (sent * tariff.percent_fee).ceil_div(10_000)
 }
 
+// When part of a transfer is priced by itself, the exchange and the percent fee are each rounded up
+// once more, and the fee is charged on that extra cent.
+pub const most_lost_to_rounding = 3
+
 // What 100 cents are worth, or all that it asks for if that's less.
 pub fn crumb_limit(budget: Budget, request: Int) -> Int {
   asked = budget.requests[request]

@@ -116,10 +116,6 @@ test "no date is offered past the end of the calendar" {
   expect offered([last], [bill(10_00, due: 3)]) == []
 }
 
-// A part that's priced by itself may round up its exchange and its percent fee, and pay that fee on
-// the extra cent.
-const most_lost_to_rounding = 3
-
 test "all that goes to a household on a payday is quoted at the cost of one transfer" (seed: u64) {
   for budget in [small_budget(seed), year_budget(seed), repeating_budget(seed)] {
     plan = planner.make_plan(budget).plan
@@ -136,7 +132,7 @@ test "all that goes to a household on a payday is quoted at the cost of one tran
         quoted =
           planned.sum(transfer => transfer.price.total()) + added.sum(offer => offer.price.total())
         excess = quoted - model.transfer_cost(recipient.tariff, amount)
-        expect 0 <= excess <= most_lost_to_rounding * (planned.size + added.size - 1)
+        expect 0 <= excess <= model.most_lost_to_rounding * (planned.size + added.size - 1)
       }
     }
   }

@@ -1,4 +1,4 @@
-import ./samples { at_most_early, bill, budget_of, day, home, need, payday }
+import ./samples { at_most_early, bill, budget_of, day, home, need, payday, promise }
 
 fn empty_plan() -> Plan {
   Plan.empty(
@@ -8,10 +8,6 @@ fn empty_plan() -> Plan {
       [bill(300, due: 16), need(2000, due: 17), bill(1, due: 2)],
     )
   )
-}
-
-fn promise(amount: Int, payday: Int, household: Int = 0) -> Promise? {
-  Promise { household, payday, amount }
 }
 
 test "an empty plan leaves her everything, and says why each request is unmet" {

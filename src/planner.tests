@@ -4,7 +4,8 @@ import ./model
 import ./money { Rate, max_amount }
 import ./plan { Answer }
 import ./samples {
-  amounts_sent, at_most_early, bill, budget_of, day, home, need, payday, rounding_to, sums_sent,
+  amounts_sent, at_most_early, bill, budget_of, day, home, keeping_only, need, payday, rounding_to,
+  sums_sent,
 }
 import ./year_model
 
@@ -358,11 +359,7 @@ test "no other choice of paydays costs less" (seed: u64) {
 test "dropping everything of a lower rank changes no bill's fate, at any width" (seed: u64) {
   budget = small_budget(seed)
   (rank, width) = (each(1, 2), each(1, 2, default_width))
-  higher = budget_of(
-    budget.paydays,
-    budget.households,
-    budget.requests.filter(request => request.rank <= rank),
-  )
+  higher = keeping_only(budget, request => request.rank <= rank)
   expect bills_paid(make_plan(higher, width).plan, rank)
     == bills_paid(make_plan(budget, width).plan, rank)
 }
@@ -448,13 +445,9 @@ test "however narrow the search, a bill is paid if what she holds covers a trans
     spare = scheduler.plan.statements[on..].map(statement => statement.held).min() else 0
     cost = model.transfer_cost(budget.households[request.household].tariff, request.amount)
     expect scheduler.try_amount(at, request.amount, :any_found)
-      or spare < cost + most_lost_to_rounding
+      or spare < cost + model.most_lost_to_rounding
   }
 }
-
-// A new transfer may take over part of an earlier one. The exchange and the percent fee are then
-// each rounded up once more, and the fee is charged on that extra cent.
-const most_lost_to_rounding = 3
 
 test "money leaves as late as its transfer can, in the last transfer that's in time" (seed: u64) {
   budget = year_budget(seed)

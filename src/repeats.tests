@@ -1,7 +1,5 @@
 import ./money { max_amount }
-import ./samples { at_most_early, bill, budget_of, day, home }
-
-fn date(text: Str) -> Date { Date.parse(text) else panic("{text} isn't a date") }
+import ./samples { at_most_early, bill, budget_of, date, day, home }
 
 fn rent(due: Str) -> Request { Request { ..bill(50, due: 1), due: date(due) } }
 

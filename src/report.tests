@@ -1,12 +1,12 @@
 // She acts on the printed plan. So these tests read it back as she would, and expect to get the
 // plan that was proved. Nothing here uses the library's own formatting.
-import time { Date }
 import ./budget { Budget, Household, Request }
 import ./generators { repeating_budget, small_budget, with_rounding, year_budget }
 import ./ledger { Statement }
 import ./money { Amount, Decimals }
 import ./plan { Answer, Totals }
 import ./planner
+import ./samples { date }
 
 // The lines that haven't been read yet.
 type Page { lines: List<Text> }
@@ -36,8 +36,6 @@ fn units(figure: Str, currency: Currency) -> Int {
   expect (fraction else "").size == currency.decimals
   (whole.replace(",", "") + (fraction else "")).to_int() else panic("{figure} isn't a number")
 }
-
-fn date(text: Str) -> Date { Date.parse(text) else panic("{text} isn't a date") }
 
 fn price(sent: Str, fee: Str, wages: Currency) -> Price {
   Price { sent: units(sent, wages), fee: units(fee, wages) }

@@ -2,12 +2,15 @@
 // past its end.
 import time { Date }
 import ./budget { Budget, Household, Payday, Request }
+import ./ledger { Promise }
 import ./money { Currency, Rate, Tariff }
 import ./plan { Plan }
 
 pub fn day(number: Int) -> Date {
   Date { year: 2027, month: 1, day: 1 }.plus_days(number - 1) else panic("a day is near 2027")
 }
+
+pub fn date(text: Str) -> Date { Date.parse(text) else panic("{text} isn't a date") }
 
 pub fn payday(on: Int, pay: Int, keep: Int = 0) -> Payday { Payday { date: day(on), pay, keep } }
 
@@ -39,6 +42,15 @@ pub fn at_most_early(days: u16, request: Request) -> Request {
 
 pub fn budget_of(paydays: [Payday], households: [Household], requests: [Request]) -> Budget {
   Budget.new(Currency { code: "USD" }, copy paydays, copy households, copy requests)
+}
+
+// The budget without the other requests, such as those of the lower ranks.
+pub fn keeping_only(budget: Budget, is_kept: fn(Request) -> Bool) -> Budget {
+  Budget.new(budget.currency, budget.paydays, budget.households, budget.requests.filter(is_kept))
+}
+
+pub fn promise(amount: Int, payday: Int, household: Int = 0) -> Promise {
+  Promise { household, payday, amount }
 }
 
 pub fn amounts_sent(plan: Plan) -> List<Int> {

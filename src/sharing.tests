@@ -7,7 +7,7 @@ import ./generators {
 }
 import ./model
 import ./planner
-import ./samples { amounts_sent, sums_sent }
+import ./samples { amounts_sent, keeping_only, sums_sent }
 import ./year_model
 
 // The plan's amounts without the flexible needs that rank below this one.
@@ -174,20 +174,19 @@ test "dropping the lower needs changes nothing that another gets in its turn, at
   seed: u64,
 ) {
   budget = crowded(year_budget(seed))
-  requests = budget.requests.filter(request => is_above_rank_2(request))
-  higher = Budget.new(budget.currency, budget.paydays, budget.households, requests)
+  higher = keeping_only(budget, is_bill_or_top_need)
   for width in [1, 2, 10] {
-    expect amounts_above_rank_2(after_turns(budget, width))
-      == amounts_above_rank_2(after_turns(higher, width))
+    expect amounts_for_bills_and_top_needs(after_turns(budget, width))
+      == amounts_for_bills_and_top_needs(after_turns(higher, width))
   }
 }
 
-fn is_above_rank_2(request: Request) -> Bool { request.kind == :bill or request.rank == 1 }
+fn is_bill_or_top_need(request: Request) -> Bool { request.kind == :bill or request.rank == 1 }
 
-fn amounts_above_rank_2(plan: Plan) -> List<Int> {
+fn amounts_for_bills_and_top_needs(plan: Plan) -> List<Int> {
   var amounts = List<Int>()
   for at, request in plan.budget.requests {
-    if is_above_rank_2(request) { amounts.push(amount_of(plan.promises[at])) }
+    if is_bill_or_top_need(request) { amounts.push(amount_of(plan.promises[at])) }
   }
 
   amounts
@@ -258,10 +257,9 @@ test "it goes by rank, and within a rank no need goes short for another's larger
 }
 
 fn expect_no_loss_to_lower_ranks(budget: Budget, width: Int) {
-  requests = budget.requests.filter(request => is_above_rank_2(request))
-  higher = Budget.new(budget.currency, budget.paydays, budget.households, requests)
-  alone = amounts_above_rank_2(planner.make_plan(higher, width).plan)
-  for at, amount in amounts_above_rank_2(planner.make_plan(budget, width).plan) {
+  higher = keeping_only(budget, is_bill_or_top_need)
+  alone = amounts_for_bills_and_top_needs(planner.make_plan(higher, width).plan)
+  for at, amount in amounts_for_bills_and_top_needs(planner.make_plan(budget, width).plan) {
     expect amount >= alone[at]
   }
 }

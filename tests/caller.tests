@@ -22,16 +22,24 @@ test "a caller can ask for a request's two limits, by their present and former n
 
 fn january(day: u8) -> Date { Date { year: 2027, month: 1, day } }
 
-test "a caller can build a budget, and get its answers, transfers, totals and offers" {
+// Her wages and her one household are both in dollars, and a transfer costs 5.00.
+fn budget_for_nanay(
+  take paydays: List<Payday>,
+  take requests: List<Request>,
+  round_to: sendhome.PositiveAmount? = none,
+) -> Budget {
   dollars = Currency.iso("USD")
   tariff = Tariff { rate: Rate { sent: 1, received: 1 }, flat_fee: 5_00 }
-  budget = Budget.new(
-    dollars,
+  nanay = Household { name: "Nanay", currency: dollars, tariff, round_to }
+  Budget.new(dollars, paydays, [nanay], requests)
+}
+
+test "a caller can build a budget, and get its answers, transfers, totals and offers" {
+  budget = budget_for_nanay(
     [
       Payday { date: january(1), pay: 100_00, keep: 40_00 },
       Payday { date: january(8), pay: 100_00, keep: 40_00 },
     ],
-    [Household { name: "Nanay", currency: dollars, tariff }],
     [
       Request {
         name: "Food",
@@ -52,13 +60,10 @@ test "a caller can build a budget, and get its answers, transfers, totals and of
 }
 
 test "a caller can have transfers rounded up, and see each one's extra" {
-  dollars = Currency.iso("USD")
-  tariff = Tariff { rate: Rate { sent: 1, received: 1 }, flat_fee: 5_00 }
-  budget = Budget.new(
-    dollars,
+  budget = budget_for_nanay(
     [Payday { date: january(1), pay: 100_00, keep: 40_00 }],
-    [Household { name: "Nanay", currency: dollars, tariff, round_to: 10_00 }],
     [Request { name: "Power", household: 0, kind: :bill, rank: 1, amount: 23_47, due: january(2) }],
+    round_to: 10_00,
   )
 
   plan = sendhome.make_plan(budget).plan
@@ -68,8 +73,6 @@ test "a caller can have transfers rounded up, and see each one's extra" {
 }
 
 test "a caller can enter repeats and limits, and tell which repeat each answer is for" {
-  dollars = Currency.iso("USD")
-  tariff = Tariff { rate: Rate { sent: 1, received: 1 }, flat_fee: 5_00 }
   rent = Request {
     name: "Rent",
     household: 0,
@@ -80,10 +83,8 @@ test "a caller can enter repeats and limits, and tell which repeat each answer i
     days_early: 8,
   }
 
-  budget = Budget.new(
-    dollars,
+  budget = budget_for_nanay(
     [1, 8, 15].map(day => Payday { date: january(u8(day)), pay: 110_00, keep: 0 }),
-    [Household { name: "Nanay", currency: dollars, tariff }],
     sendhome.repeats_of(rent, :week, until: january(16)),
   )
 

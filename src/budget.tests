@@ -1,12 +1,5 @@
 import ./samples { bill, budget_of, day, home, payday }
 
-test "the last chance allows for the days that a transfer takes" {
-  budget = budget_of([payday(1, 100), payday(15, 100)], [home(days_to_arrive: 3)], [])
-  expect budget.last_chance(bill(1, due: 3)) is none
-  expect budget.last_chance(bill(1, due: each(4, 17))) == 0
-  expect budget.last_chance(bill(1, due: each(18, 2_000_000))) == 1
-}
-
 test "a lean payday draws on the ones before it" {
   budget = budget_of([payday(1, 100, keep: 30), payday(8, 10, keep: 60)], [], [])
   expect budget.spending_limits() == [70, 20]

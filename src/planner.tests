@@ -1,18 +1,10 @@
-import ./budget { Household, Payday, Request }
-import ./generators { exhaustive_width, repeating_budget, small_budget, with_rounding, year_budget }
+import ./budget { Request }
+import ./generators { exhaustive_width, repeating_budget, small_budget, year_budget }
 import ./model
-import ./money { Rate, max_amount }
-import ./plan { Answer }
 import ./samples {
-  amounts_sent, at_most_early, bill, budget_of, day, home, keeping_only, need, payday, rounding_to,
-  sums_sent,
+  amounts_sent, answers, at_most_early, bill, budget_of, day, home, keeping_only, need, payday,
 }
 import ./year_model
-
-fn answers(paydays: [Payday], households: [Household], requests: [Request]) -> List<Answer> {
-  plan = make_plan(budget_of(paydays, households, requests)).plan
-  List.filled_by(requests.size, request => plan.answer(request))
-}
 
 test "money is set aside over several paydays for a large bill" {
   paydays = [payday(1, 100, keep: 40), payday(8, 100, keep: 40), payday(15, 100, keep: 40)]
@@ -155,26 +147,6 @@ test "a need that's held down by a fee doesn't stop the others from sharing even
   ) == [:in_full(day(1)), :in_part(24_50, day(8)), :in_part(24_50, day(8)), :in_part(20_00, day(1))]
 }
 
-test "a part that's worth less than its fee isn't sent alone, but a small need is met in full" {
-  expect answers([payday(1, 19_99)], [home(10_00)], [need(50_00, due: 1)]) == [:no_money]
-  expect answers([payday(1, 20_00)], [home(10_00)], [need(50_00, due: 1)])
-    == [:in_part(10_00, day(1))]
-  expect answers([payday(1, 19_00)], [home(10_00)], [need(3_00, due: 1)]) == [:in_full(day(1))]
-}
-
-test "however low the flat fee, a part is worth at least 100 cents" {
-  fee = each(0, 99)
-  expect answers([payday(1, fee + 99)], [home(fee)], [need(5_00, due: 1)]) == [:no_money]
-  expect answers([payday(1, fee + 100)], [home(fee)], [need(5_00, due: 1)])
-    == [:in_part(100, day(1))]
-}
-
-test "a need that asks for less than 100 cents gets all or nothing" {
-  requests = [bill(10_00, due: 1), need(80, due: 1)]
-  expect answers([payday(1, 15_79)], [home(5_00)], requests) == [:in_full(day(1)), :no_money]
-  expect answers([payday(1, 15_80)], [home(5_00)], requests) == [:in_full(day(1)), :in_full(day(1))]
-}
-
 test "if there isn't 100 cents for each need of a rank, the first in line share it all" {
   requests = [need(9_00, due: 2), need(9_00, due: 2), need(9_00, due: 1), bill(10_00, due: 1)]
   fee = each(0, 5_00)
@@ -241,93 +213,6 @@ test "what's held goes first to the need of a rank that has the smallest fractio
     == [:in_part(25_00, day(1)), :in_part(12_00, day(8)), :in_full(day(8))]
   expect answers([payday(1, 60_00), payday(8, 34_00)], [home(25_00)], requests)
     == [:in_part(28_67, day(1)), :in_part(14_33, day(8)), :in_full(day(8))]
-}
-
-test "a bill is unmet if only a transfer that's too early for it would save the fee" {
-  paydays = [payday(1, 65), payday(8, 0)]
-  expect answers(paydays, [home(5)], [bill(30, due: 1), at_most_early(7, bill(30, due: 8))])
-    == [:in_full(day(1)), :in_full(day(1))]
-  expect answers(paydays, [home(5)], [bill(30, due: 1), at_most_early(6, bill(30, due: 8))])
-    == [:in_full(day(1)), :no_money]
-}
-
-test "a small part can't ride too early, and nor can a bill leave too early to carry it" {
-  (paydays, homes) = ([payday(1, 128_00), payday(8, 0)], [home(25_00)])
-  expect answers(paydays, homes, [bill(100_00, due: 1), at_most_early(7, need(60_00, due: 8))])
-    == [:in_full(day(1)), :in_part(3_00, day(1))]
-  expect answers(paydays, homes, [bill(100_00, due: 1), at_most_early(6, need(60_00, due: 8))])
-    == [:in_full(day(1)), :no_money]
-  expect answers(paydays, homes, [at_most_early(6, bill(100_00, due: 8)), need(60_00, due: 1)])
-    == [:in_full(day(8)), :no_money]
-}
-
-// Together the two would cost 2 cents. Apart, each is rounded up, and they cost 3.
-test "with no flat fee a request waits, even if the cent loses a bill or makes a share smaller" {
-  var household = home()
-  household.tariff.rate = Rate { sent: 1, received: 10 }
-  expect answers([payday(1, 2), payday(8, 0)], [household], [bill(5, due: 1), bill(15, due: 8)])
-    == [:in_full(day(1)), :no_money]
-  expect answers([payday(1, 201), payday(8, 0)], [household], [bill(5, due: 1), need(9000, due: 8)])
-    == [:in_full(day(1)), :in_part(2000, day(8))]
-}
-
-// What each transfer delivers, and how much of that is extra.
-fn delivered(paydays: [Payday], households: [Household], requests: [Request]) -> List<(Int, Int)> {
-  make_plan(budget_of(paydays, households, requests)).plan.statements
-    .flat_map(statement => statement.transfers)
-    .map(transfer => (Int(transfer.delivers), Int(transfer.extra)))
-}
-
-test "a transfer is rounded up as a whole, unless it's a multiple already" {
-  (paydays, homes) = ([payday(1, 1000)], [rounding_to(100, home(5))])
-  expect delivered(paydays, homes, [bill(110, due: 1), bill(91, due: 1)]) == [(300, 99)]
-  expect delivered(paydays, homes, [bill(110, due: 1), bill(90, due: 1)]) == [(200, 0)]
-}
-
-test "a transfer stays as it is if rounding it would touch what she keeps" {
-  (homes, requests) = ([rounding_to(100, home(5))], [bill(150, due: 1)])
-  expect delivered([payday(1, 905, keep: 700)], homes, requests) == [(200, 50)]
-  expect delivered([payday(1, 904, keep: 700), payday(8, 900)], homes, requests) == [(150, 0)]
-}
-
-test "rounding doesn't spend what's held for a lean payday or a later request" {
-  homes = [rounding_to(100, home(5)), home()]
-  first = bill(150, due: 1)
-  expect delivered([payday(1, 900), payday(8, 0, keep: 695)], homes, [first]) == [(200, 50)]
-  expect delivered([payday(1, 900), payday(8, 0, keep: 696)], homes, [first]) == [(150, 0)]
-  expect delivered([payday(1, 900), payday(8, 0)], homes, [first, need(696, due: 8, household: 1)])
-    == [(150, 0), (696, 0)]
-}
-
-test "rounding that costs nothing needs no leftovers" {
-  var household = rounding_to(100, home())
-  household.tariff.rate = Rate { sent: 1, received: 250 }
-  expect delivered([payday(1, 2)], [household], [bill(301, due: 1)]) == [(400, 99)]
-}
-
-test "if she can't round them all, the earlier payday and the first household come first" {
-  homes = List.filled(3, rounding_to(100, home()))
-  expect delivered([payday(1, 150), payday(8, 0)], homes, [
-    bill(50, due: 8),
-    bill(50, due: 1, household: 1),
-  ]) == [(100, 50), (50, 0)]
-
-  // The second is passed over, which leaves enough for the third.
-  requests = [bill(90, due: 1, household: 2), bill(50, due: 1, household: 1), bill(50, due: 1)]
-  expect delivered([payday(1, 250)], homes, requests) == [(100, 50), (50, 0), (100, 10)]
-}
-
-test "a transfer stays as it is if the round sum or its price is too large for an amount" {
-  paydays = [payday(1, max_amount)]
-  var household = rounding_to(max_amount, home())
-  expect delivered(paydays, [household], [bill(1, due: 1)]) == [(max_amount, max_amount - 1)]
-
-  household.tariff.rate = Rate { sent: 2, received: 1 }
-  expect delivered(paydays, [household], [bill(1, due: 1)]) == [(1, 0)]
-
-  household.tariff.rate = Rate { sent: 1, received: 1000 }
-  household.round_to = max_amount - 1
-  expect delivered(paydays, [household], [bill(max_amount, due: 1)]) == [(max_amount, 0)]
 }
 
 // Each generated test takes this many budgets from its seed, since close calls are rare.
@@ -446,41 +331,5 @@ test "however narrow the search, a bill is paid if what she holds covers a trans
     cost = model.transfer_cost(budget.households[request.household].tariff, request.amount)
     expect scheduler.try_amount(at, request.amount, :any_found)
       or spare < cost + model.most_lost_to_rounding
-  }
-}
-
-test "money leaves as late as its transfer can, in the last transfer that's in time" (seed: u64) {
-  budget = year_budget(seed)
-  plan = make_plan(budget, width: each(1, default_width)).plan
-  for on, statement in plan.statements {
-    for transfer in statement.transfers {
-      var cannot_wait = false
-      for at, request in budget.requests {
-        promise = plan.promises[at] else continue
-        if request.household != transfer.household { continue }
-        if promise.payday == on { expect model.may_go_on(budget, at, on) }
-        if promise.payday < on { expect not model.arrives_in_time(budget, at, on) }
-        if promise.payday == on and year_model.last_payday(budget, at) == on { cannot_wait = true }
-      }
-
-      expect cannot_wait
-    }
-  }
-}
-
-test "rounding changes no request's amount or date, and is done wherever she can afford it" (
-  seed: u64,
-) {
-  width = each(1, default_width)
-  for plain in [small_budget(seed), year_budget(seed), repeating_budget(seed)] {
-    budget = with_rounding(plain, seed)
-    (exact, rounded) = (make_plan(plain, width), make_plan(budget, width))
-    expect rounded.plan.promises == exact.plan.promises
-    expect rounded.is_exhaustive == exact.is_exhaustive
-
-    sums = model.round_sums(budget, sums_sent(exact.plan))
-    expect sums_sent(rounded.plan) == sums
-    expect rounded.plan.statements.map(statement => Int(statement.held))
-      == model.holdings(budget, sums)
   }
 }

@@ -4,7 +4,8 @@ import time { Date }
 import ./budget { Budget, Household, Payday, Request }
 import ./ledger { Promise }
 import ./money { Currency, Rate, Tariff }
-import ./plan { Plan }
+import ./plan { Answer, Plan }
+import ./planner
 
 pub fn day(number: Int) -> Date {
   Date { year: 2027, month: 1, day: 1 }.plus_days(number - 1) else panic("a day is near 2027")
@@ -51,6 +52,12 @@ pub fn keeping_only(budget: Budget, is_kept: fn(Request) -> Bool) -> Budget {
 
 pub fn promise(amount: Int, payday: Int, household: Int = 0) -> Promise {
   Promise { household, payday, amount }
+}
+
+// What the plan for this budget tells each request.
+pub fn answers(paydays: [Payday], households: [Household], requests: [Request]) -> List<Answer> {
+  plan = planner.make_plan(budget_of(paydays, households, requests)).plan
+  List.filled_by(requests.size, request => plan.answer(request))
 }
 
 pub fn amounts_sent(plan: Plan) -> List<Int> {

@@ -1,9 +1,8 @@
+// Which bills are funded, and what their transfers cost.
 import ./budget { Request }
 import ./generators { exhaustive_width, repeating_budget, small_budget, year_budget }
 import ./model
-import ./samples {
-  amounts_sent, answers, at_most_early, bill, budget_of, day, home, keeping_only, need, payday,
-}
+import ./samples { amounts_sent, answers, bill, budget_of, day, home, keeping_only, payday }
 import ./year_model
 
 test "money is set aside over several paydays for a large bill" {
@@ -102,117 +101,6 @@ test "a narrow search doesn't refuse a bill that fits if nothing is sent early" 
     ],
   )
   expect make_plan(budget, width: 1).plan.answer(3) == :in_full(day(15))
-}
-
-test "bills are set aside first, and flexible needs get the rest by rank" {
-  requests = [
-    need(30_00, due: 1, rank: 1),
-    need(90_00, due: 1, rank: 2),
-    bill(40_00, due: 1, rank: 3),
-    need(9_00, due: 1, rank: 4),
-  ]
-  expect answers([payday(1, 100_00)], [home(5_00)], requests)
-    == [:in_full(day(1)), :in_part(25_00, day(1)), :in_full(day(1)), :no_money]
-}
-
-test "needs of one rank get the same fraction, after each household's fee" {
-  requests = [need(200_00, due: 1), need(100_00, due: 1, household: 1)]
-  expect answers([payday(1, 100_00)], [home(5_00), home(5_00)], requests)
-    == [:in_part(60_00, day(1)), :in_part(30_00, day(1))]
-}
-
-test "a cent that can't be split goes to the first in line" {
-  expect answers([payday(1, 11_01)], [home()], [need(50_00, due: 1), need(50_00, due: 1)])
-    == [:in_part(5_51, day(1)), :in_part(5_50, day(1))]
-}
-
-test "a need that's due early doesn't hold down the others of its rank" {
-  requests = [need(100_00, due: 1), need(100_00, due: 8), need(200_00, due: 8)]
-  expect answers([payday(1, 10_00), payday(8, 150_00)], [home()], requests)
-    == [:in_part(10_00, day(1)), :in_part(50_00, day(8)), :in_part(100_00, day(8))]
-}
-
-// The last need rides with the bill, and she can't afford a transfer of its own to send it more.
-test "a need that's held down by a fee doesn't stop the others from sharing evenly" {
-  requests = [
-    bill(10_00, due: 1),
-    need(100_00, due: 8, household: 1),
-    need(100_00, due: 8, household: 1),
-    need(100_00, due: 15),
-  ]
-  expect answers(
-    [payday(1, 40_00), payday(8, 49_00), payday(15, 0)],
-    [home(10_00), home()],
-    requests,
-  ) == [:in_full(day(1)), :in_part(24_50, day(8)), :in_part(24_50, day(8)), :in_part(20_00, day(1))]
-}
-
-test "if there isn't 100 cents for each need of a rank, the first in line share it all" {
-  requests = [need(9_00, due: 2), need(9_00, due: 2), need(9_00, due: 1), bill(10_00, due: 1)]
-  fee = each(0, 5_00)
-  expect answers([payday(1, fee + 12_50)], [home(fee)], requests)
-    == [:in_part(1_25, day(1)), :no_money, :in_part(1_25, day(1)), :in_full(day(1))]
-}
-
-// The bill goes early to carry the first need's part, which leaves nothing on the first payday. The
-// last need can carry that part instead.
-test "a need gets its small-part limit if a later one of its rank frees the money for it" {
-  requests = [
-    bill(100_00, due: 8),
-    need(60_00, due: 1),
-    need(50_00, due: 1, rank: 2, household: 1),
-    need(1_00, due: 1, rank: 2),
-  ]
-  expect answers([payday(1, 130_00), payday(8, 40_00)], [home(25_00), home(5_00)], requests)
-    == [:in_full(day(8)), :in_part(5_00, day(1)), :in_part(9_00, day(1)), :in_full(day(1))]
-}
-
-test "a small part may move into a lower rank's transfer, and then gets what's still held" {
-  (paydays, homes) = ([payday(1, 128_00), payday(8, 46_00)], [home(25_00)])
-  requests = [bill(100_00, due: 1), need(60_00, due: 8), need(10_00, due: 8, rank: 2)]
-  expect answers(paydays, homes, requests)
-    == [:in_full(day(1)), :in_part(14_00, day(8)), :in_full(day(8))]
-  expect answers([payday(1, 49_00)], homes, requests[1..])
-    == [:in_part(14_00, day(1)), :in_full(day(1))]
-}
-
-// For the same fees, the last need and the bill could go on the second payday, without the part.
-test "a small part isn't left alone when a lower rank's transfer could take its bill away" {
-  requests = [bill(100_00, due: 15), need(60_00, due: 1), need(1_00, due: 8, rank: 2)]
-  expect answers([payday(1, 130_00), payday(8, 40_00), payday(15, 0)], [home(25_00)], requests)
-    == [:in_full(day(15)), :in_part(19_00, day(1)), :in_full(day(1))]
-}
-
-// The last need's transfer, on the second payday, is the only one that she can afford.
-test "what's held goes in no transfer that's too late or too early, or to another household" {
-  (paydays, homes) = ([payday(1, 0), payday(8, 45_00), payday(15, 0)], [home(25_00), home(25_00)])
-  low = need(5_00, due: 8, rank: 2)
-  expect answers(paydays, homes, [at_most_early(7, need(60_00, due: 15)), low])
-    == [:in_part(15_00, day(8)), :in_full(day(8))]
-
-  out_of_reach = each(
-    need(60_00, due: 7),
-    at_most_early(6, need(60_00, due: 15)),
-    need(60_00, due: 8, household: 1),
-  )
-  expect answers(paydays, homes, [out_of_reach, low]) == [:no_money, :in_full(day(8))]
-}
-
-test "what's held is shared evenly within a rank, unless a lean payday needs it" {
-  requests = [need(60_00, due: 1), need(30_00, due: 1), need(5_00, due: 1, rank: 2)]
-  expect answers([payday(1, 45_00)], [home(25_00)], requests)
-    == [:in_part(10_00, day(1)), :in_part(5_00, day(1)), :in_full(day(1))]
-  expect answers([payday(1, 45_00), payday(8, 0, keep: 13_50)], [home(25_00)], requests)
-    == [:in_part(1_50, day(1)), :no_money, :in_full(day(1))]
-}
-
-// The first two needs have 25.00 and 10.00 after their turn, which is 62% and 50%.
-test "what's held goes first to the need of a rank that has the smallest fraction" {
-  requests = [need(40_00, due: 1), need(20_00, due: 8), need(1_00, due: 8, rank: 2)]
-  expect answers([payday(1, 60_00), payday(8, 28_00)], [home(25_00)], requests)
-    == [:in_part(25_00, day(1)), :in_part(12_00, day(8)), :in_full(day(8))]
-  expect answers([payday(1, 60_00), payday(8, 34_00)], [home(25_00)], requests)
-    == [:in_part(28_67, day(1)), :in_part(14_33, day(8)), :in_full(day(8))]
 }
 
 // Each generated test takes this many budgets from its seed, since close calls are rare.

@@ -1,14 +1,83 @@
-// What flexible needs get, judged by what the models say that she can afford.
+// What flexible needs get in their ranks' turns. Examples come first, and then generated budgets,
+// judged by what the models say that she can afford.
 import ./budget { Request }
 import ./budget_file
-import ./generators {
-  costly_budget, crowded, exhaustive_width, repeating_budget, short_budgets, small_budget,
-  year_budget,
-}
+import ./generators { crowded, repeating_budget, short_budgets, small_budget, year_budget }
 import ./model
 import ./planner
-import ./samples { amounts_sent, keeping_only, sums_sent }
+import ./samples { answers, bill, day, home, keeping_only, need, payday }
+import ./sharing_helpers { after_turns, beyond_rounding, share, sharers }
 import ./year_model
+
+test "bills are set aside first, and flexible needs get the rest by rank" {
+  requests = [
+    need(30_00, due: 1, rank: 1),
+    need(90_00, due: 1, rank: 2),
+    bill(40_00, due: 1, rank: 3),
+    need(9_00, due: 1, rank: 4),
+  ]
+  expect answers([payday(1, 100_00)], [home(5_00)], requests)
+    == [:in_full(day(1)), :in_part(25_00, day(1)), :in_full(day(1)), :no_money]
+}
+
+test "needs of one rank get the same fraction, after each household's fee" {
+  requests = [need(200_00, due: 1), need(100_00, due: 1, household: 1)]
+  expect answers([payday(1, 100_00)], [home(5_00), home(5_00)], requests)
+    == [:in_part(60_00, day(1)), :in_part(30_00, day(1))]
+}
+
+test "a cent that can't be split goes to the first in line" {
+  expect answers([payday(1, 11_01)], [home()], [need(50_00, due: 1), need(50_00, due: 1)])
+    == [:in_part(5_51, day(1)), :in_part(5_50, day(1))]
+}
+
+test "a need that's due early doesn't hold down the others of its rank" {
+  requests = [need(100_00, due: 1), need(100_00, due: 8), need(200_00, due: 8)]
+  expect answers([payday(1, 10_00), payday(8, 150_00)], [home()], requests)
+    == [:in_part(10_00, day(1)), :in_part(50_00, day(8)), :in_part(100_00, day(8))]
+}
+
+// The last need rides with the bill, and she can't afford a transfer of its own to send it more.
+test "a need that's held down by a fee doesn't stop the others from sharing evenly" {
+  requests = [
+    bill(10_00, due: 1),
+    need(100_00, due: 8, household: 1),
+    need(100_00, due: 8, household: 1),
+    need(100_00, due: 15),
+  ]
+  expect answers(
+    [payday(1, 40_00), payday(8, 49_00), payday(15, 0)],
+    [home(10_00), home()],
+    requests,
+  ) == [:in_full(day(1)), :in_part(24_50, day(8)), :in_part(24_50, day(8)), :in_part(20_00, day(1))]
+}
+
+test "if there isn't 100 cents for each need of a rank, the first in line share it all" {
+  requests = [need(9_00, due: 2), need(9_00, due: 2), need(9_00, due: 1), bill(10_00, due: 1)]
+  fee = each(0, 5_00)
+  expect answers([payday(1, fee + 12_50)], [home(fee)], requests)
+    == [:in_part(1_25, day(1)), :no_money, :in_part(1_25, day(1)), :in_full(day(1))]
+}
+
+// The bill goes early to carry the first need's part, which leaves nothing on the first payday. The
+// last need can carry that part instead.
+test "a need gets its small-part limit if a later one of its rank frees the money for it" {
+  requests = [
+    bill(100_00, due: 8),
+    need(60_00, due: 1),
+    need(50_00, due: 1, rank: 2, household: 1),
+    need(1_00, due: 1, rank: 2),
+  ]
+  expect answers([payday(1, 130_00), payday(8, 40_00)], [home(25_00), home(5_00)], requests)
+    == [:in_full(day(8)), :in_part(5_00, day(1)), :in_part(9_00, day(1)), :in_full(day(1))]
+}
+
+// For the same fees, the last need and the bill could go on the second payday, without the part.
+test "a small part isn't left alone when a lower rank's transfer could take its bill away" {
+  requests = [bill(100_00, due: 15), need(60_00, due: 1), need(1_00, due: 8, rank: 2)]
+  expect answers([payday(1, 130_00), payday(8, 40_00), payday(15, 0)], [home(25_00)], requests)
+    == [:in_full(day(15)), :in_part(19_00, day(1)), :in_full(day(1))]
+}
 
 // The plan's amounts without the flexible needs that rank below this one.
 fn without_lower_ranks(plan: Plan, rank: Int) -> List<Int> {
@@ -20,32 +89,6 @@ fn without_lower_ranks(plan: Plan, rank: Int) -> List<Int> {
       Int(amount_of(plan.promises[at]))
     }
   })
-}
-
-// The flexible needs of this rank that get something.
-fn sharers(plan: Plan, rank: Int) -> List<Int> {
-  model.pecking_order(plan.budget).filter(at => {
-    request = plan.budget.requests[at]
-    request.kind == :flexible and request.rank == rank and plan.promises[at] is not none
-  })
-}
-
-// This fraction of a need, or else what it starts from: its small-part limit, or its crumb limit if
-// it has less than that.
-fn share(plan: Plan, need: Int, numerator: Int, denominator: Int) -> Int {
-  (asked, limit) = (plan.budget.requests[need].amount, model.small_part_limit(plan.budget, need))
-  start = if amount_of(plan.promises[need]) >= limit {
-    limit
-  } else {
-    model.crumb_limit(plan.budget, need)
-  }
-
-  min(asked, max(asked * numerator / denominator, start))
-}
-
-// The plan once every rank has had its turn, before what she still holds is shared out.
-fn after_turns(budget: Budget, width: Int = exhaustive_width) -> Plan {
-  planner.take_turns(budget, width).plan
 }
 
 // Each need's part can be sent without the lower ranks, and one more unit, its crumb limit or
@@ -126,19 +169,6 @@ test "each need gets at least any fraction that its whole rank could have" (seed
   }
 }
 
-// What the need gets, plus what can't be split evenly in its rank: a unit of each need's currency,
-// and a cent for rounding its fee.
-fn beyond_rounding(plan: Plan, need: Int) -> Int {
-  (budget, asked) = (plan.budget, plan.budget.requests[need])
-  uneven = sharers(plan, asked.rank).sum(other => {
-    rate = budget.households[budget.requests[other].household].tariff.rate
-    rate.sent.ceil_div(rate.received) + 1
-  })
-
-  rate = budget.households[asked.household].tariff.rate
-  amount_of(plan.promises[need]) + (uneven * rate.received).ceil_div(rate.sent)
-}
-
 // No need could have more if the others of its rank were held to the same fraction as it.
 fn expect_no_favorites(plan: Plan, rank: Int) {
   (budget, needs) = (plan.budget, sharers(plan, rank))
@@ -190,70 +220,6 @@ fn amounts_for_bills_and_top_needs(plan: Plan) -> List<Int> {
   }
 
   amounts
-}
-
-test "she holds nothing that a short need could have in a transfer that's going anyway" (
-  seed: u64,
-) {
-  width = each(1, planner.default_width)
-  for budget in short_budgets(seed) {
-    plan = planner.make_plan(budget, width).plan
-    for need, request in budget.requests {
-      var amounts = amounts_sent(plan)
-      if request.kind != :flexible or amounts[need] == request.amount { continue }
-      amounts[need] = max(amounts[need] + 1, model.crumb_limit(budget, need))
-      expect not model.fits_in_transfers(budget, sums_sent(plan), amounts)
-    }
-  }
-}
-
-test "what she still holds makes no new transfer, moves no request and takes from none" (
-  seed: u64,
-) {
-  width = each(1, planner.default_width)
-  for budget in short_budgets(seed) {
-    (before, proposal) = (planner.take_turns(budget, width), planner.make_plan(budget, width))
-    expect proposal.is_exhaustive == before.is_exhaustive
-    expect recipients(proposal.plan) == recipients(before.plan)
-    for at, had in before.plan.promises {
-      expect amount_of(proposal.plan.promises[at]) >= amount_of(had)
-      expect had is none or proposal.plan.promises[at]?.payday == had?.payday
-    }
-  }
-}
-
-fn recipients(plan: Plan) -> List<List<Size>> {
-  plan.statements.map(statement => statement.transfers.map(transfer => transfer.household))
-}
-
-test "it goes by rank, and within a rank no need goes short for another's larger fraction" (
-  seed: u64,
-) {
-  for offset in 0..u64(20) {
-    budget = costly_budget(seed +% offset)
-    (before, plan) = (amounts_sent(after_turns(budget)), planner.make_plan(budget).plan)
-    for need, asked in budget.requests {
-      if asked.kind != :flexible { continue }
-      var amounts = amounts_sent(plan)
-      for other, request in budget.requests {
-        if request.rank > asked.rank { amounts[other] = before[other] }
-      }
-
-      amounts[need] = max(amounts[need] + 1, model.crumb_limit(budget, need))
-      if amounts[need] > asked.amount { continue }
-      expect not model.fits_in_transfers(budget, sums_sent(plan), amounts)
-
-      if plan.promises[need] is none { continue }
-      amounts[need] = beyond_rounding(plan, need)
-      if amounts[need] > asked.amount { continue }
-      for other in sharers(plan, asked.rank).filter(other => other != need) {
-        even = share(plan, other, amounts[need], asked.amount)
-        amounts[other] = min(amounts[other], max(even, before[other]))
-      }
-
-      expect not model.fits_in_transfers(budget, sums_sent(plan), amounts)
-    }
-  }
 }
 
 fn expect_no_loss_to_lower_ranks(budget: Budget, width: Int) {

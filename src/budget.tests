@@ -24,7 +24,7 @@ test "a request names a household that's there" {
   ) fails :no_such_household(request: 1)
 }
 
-test "totals stay in range" {
+test "a budget is refused if its income, or what a household asks for, is too large" {
   expect budget_of([payday(1, max_amount), payday(2, 1)], [], []) fails :too_much_income
   expect budget_of([], [home()], [bill(max_amount, due: 1), bill(1, due: 1)]) fails :too_much_asked(
     household: 0

@@ -88,7 +88,7 @@ fn refusal(right: Str, wrong: Str) -> Text {
   "accepted"
 }
 
-test "a mistake is refused, and the message says where it is" {
+test "a mistake in the file is refused, and the message says where it is" {
   expect refusal(`"VND": `, `"PHP": `) == `the household "Mẹ" needs a rate for VND`
   expect refusal(`"VND": `, `"KWD": `) == "wages are in KWD, so its rate can only be 1"
   expect refusal(`"Lan"`, `"MẸ"`) == `two households are named "MẸ"`

@@ -82,9 +82,7 @@ fn recipients(plan: Plan) -> List<List<Size>> {
   plan.statements.map(statement => statement.transfers.map(transfer => transfer.household))
 }
 
-test "it goes by rank, and within a rank no need goes short for another's larger fraction" (
-  seed: u64,
-) {
+test "what's held goes by rank, and no need goes short for an equal's larger fraction" (seed: u64) {
   for offset in 0..u64(20) {
     budget = costly_budget(seed +% offset)
     (before, plan) = (amounts_sent(after_turns(budget)), planner.make_plan(budget).plan)

@@ -11,7 +11,7 @@ fn with_tool(scene: fn()) {
   scenarios.run(main, autostart: false, files: [("family.json", family)], scene)
 }
 
-test "the example is planned from a file or from standard input" with scenarios {
+test "the family example is planned from a file or from standard input" with scenarios {
   with_tool(() => {
     expect run_command("family.json") == CommandResult { stdout: family_plan }
     expect run_command("", input: family) == CommandResult { stdout: family_plan }
@@ -73,19 +73,22 @@ test "what she still holds goes to a short need, in a lower rank's transfer" wit
   expect_case(each("held_for_medicine", "held_for_food"))
 }
 
-test "it goes by rank, and before rounding" with scenarios { expect_case("held_by_rank") }
+test "held money goes to needs by rank, and before rounding" with scenarios {
+  expect_case("held_by_rank")
+}
 
 test "held money gives the needs of a rank the same fraction" with scenarios {
   expect_case("held_within_a_rank")
 }
 
-test "it stays with her if it's less than 1.00" with scenarios { expect_case("held_crumb") }
+test "held money stays with her if it's a crumb" with scenarios { expect_case("held_crumb") }
 
 test "a remainder that's worth less than the fee waits for a transfer to join" with scenarios {
   expect_case("remainder_joins")
 }
 
-test "with none to join it has no offer, but a small request that got nothing has" with scenarios {
+test "with no transfer to join, a small remainder has no offer, but a small request has"
+    with scenarios {
   expect_case("remainder_has_no_ride")
 }
 
@@ -117,7 +120,7 @@ test "a repeat with no payday in its days goes on the last that's in time" with 
   expect_case("weekly_groceries")
 }
 
-test "the limit holds though its fee leaves a bill unmet, or shares smaller" with scenarios {
+test "days_early holds though its fee leaves a bill unmet, or shares smaller" with scenarios {
   expect_case(each("repeat_is_unmet", "repeats_share"))
 }
 
@@ -129,7 +132,9 @@ test "a transfer is rounded up once, and its line ends with the extra" with scen
   expect_case(each("round_power", "round_once", "round_dong"))
 }
 
-test "the extra isn't taken off a later transfer" with scenarios { expect_case("round_each_month") }
+test "the extra from rounding isn't taken off a later transfer" with scenarios {
+  expect_case("round_each_month")
+}
 
 test "the percent fee is reckoned from the round sum" with scenarios {
   expect_case("round_percent_fee")
@@ -193,7 +198,7 @@ test "a bad budget exits with 1, and a bad command line with 2" with scenarios {
   })
 }
 
-test "a search that's cut short is mentioned" with scenarios {
+test "the command warns of a search that's cut short" with scenarios {
   with_tool(() => {
     expect run_command("family.json --width 1").stdout.ends_with("\n{cut_short_note}\n")
   })
@@ -245,7 +250,7 @@ test "the most extreme figures are planned, and never panic" {
   expect report_for(source).contains("Income")
 }
 
-test "and so are the most extreme round sums" {
+test "the most extreme round sums are planned, and never panic" {
   step = each("0.01", "100", "10000000000000")
   source = family
     .replace(`"days_to_arrive"`, "\"round_to\": {step}, \"days_to_arrive\"")

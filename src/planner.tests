@@ -120,7 +120,7 @@ test "a bill is unmet only if no paydays at all could pay it with those ahead of
   }
 }
 
-test "no other choice of paydays costs less" (seed: u64) {
+test "no other choice of paydays sends a plan's amounts for less" (seed: u64) {
   for offset in 0..budgets_per_seed {
     budget = small_budget(seed +% offset)
     turns = take_turns(budget, default_width)
@@ -171,7 +171,7 @@ test "over a year, a bill is unmet only if it can't be paid, and no other transf
   expect_the_best(turns.plan)
 }
 
-test "a narrow search finds the same, or else says that it was cut short" (seed: u64) {
+test "a narrow search finds the best plan, or else says that it was cut short" (seed: u64) {
   for budget in [year_budget(seed), repeating_budget(seed), small_budget(seed)] {
     for width in [1, 2, 10, default_width] {
       turns = take_turns(budget, width)
@@ -180,7 +180,7 @@ test "a narrow search finds the same, or else says that it was cut short" (seed:
   }
 }
 
-test "the plan is still the best when a household has no flat fee" (seed: u64) {
+test "bills and fees are the best that they can be when a household has no flat fee" (seed: u64) {
   for budget in [year_budget(seed), repeating_budget(seed)] {
     var households = copy budget.households
     households[0].tariff.flat_fee = 0

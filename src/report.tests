@@ -205,15 +205,15 @@ test "the printed plan reads back as the plan, whatever decimals the currencies 
   }
 }
 
-test "so does the plan for a whole year" (seed: u64, decimals: Decimals) {
+test "the printed plan for a whole year reads back as the plan" (seed: u64, decimals: Decimals) {
   expect_to_read_back(planner.make_plan(with_names(year_budget(seed), decimals)).plan)
 }
 
-test "and so does one with repeats" (seed: u64, decimals: Decimals) {
+test "a printed plan with repeats reads back as the plan" (seed: u64, decimals: Decimals) {
   expect_to_read_back(planner.make_plan(with_names(repeating_budget(seed), decimals)).plan)
 }
 
-test "and one with round sums" (seed: u64, decimals: Decimals) {
+test "a printed plan with round sums reads back as the plan" (seed: u64, decimals: Decimals) {
   for plain in [small_budget(seed), repeating_budget(seed)] {
     budget = with_names(with_rounding(plain, seed), decimals)
     expect_to_read_back(planner.make_plan(budget).plan)

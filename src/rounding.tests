@@ -40,7 +40,7 @@ test "rounding that costs nothing needs no leftovers" {
   expect delivered([payday(1, 2)], [household], [bill(301, due: 1)]) == [(400, 99)]
 }
 
-test "if she can't round them all, the earlier payday and the first household come first" {
+test "if she can't round every transfer, the earlier payday and the first household come first" {
   homes = List.filled(3, rounding_to(100, home()))
   expect delivered([payday(1, 150), payday(8, 0)], homes, [
     bill(50, due: 8),

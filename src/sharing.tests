@@ -121,11 +121,11 @@ test "a flexible need gets all that's left by those ahead of it or beside it" (s
   }
 }
 
-test "so it does over a whole year" (seed: u64) {
+test "over a year, a need gets all that's left by those ahead of it or beside it" (seed: u64) {
   expect_all_that_is_left(after_turns(crowded(year_budget(seed))), year_model.most_left_over)
 }
 
-test "and so does each repeat" (seed: u64) {
+test "each repeat of a need gets all that's left by those ahead of it or beside it" (seed: u64) {
   expect_all_that_is_left(after_turns(repeating_budget(seed)), year_model.most_left_over)
 }
 
@@ -237,6 +237,6 @@ test "no need gets less than it would with the lower needs left out, at any widt
 
 const fees_saved_late: Str = embed "cases/fees_saved_late.json"
 
-test "nor does it when a narrow search only finds lower fees after its rank has been shared" {
+test "a need loses nothing to a lower rank when a narrow search saves fees after its turn" {
   expect_no_loss_to_lower_ranks(budget_file.read(fees_saved_late), width: 1)
 }

@@ -1,40 +1,18 @@
 #!/bin/sh
 # Plans weekly needs that may go weeks early, with savings that run out before they do. These have
 # too many ways to combine transfers, so the search is cut short again and again.
-set -e
+. "$(dirname "$0")/helpers.sh"
 
-# Prints a budget. The arguments set weeks, homes and early. They may also set ranks, and a spread
-# by which the homes' fees and amounts differ.
-budget() {
-  awk -v ranks=1 -v spread=0 "$@" '
-  function date(day,   year, month) {
-    year = 2027
-    if (day >= 365) { day -= 365; year++ }
-    days_in[2] = year == 2028 ? 29 : 28
-    for (month = 1; day >= days_in[month]; month++) day -= days_in[month]
-    return sprintf("%d-%02d-%02d", year, month, day + 1)
-  }
-  function comma(i) { return i ? "," : "" }
-  BEGIN {
-    split("31 28 31 30 31 30 31 31 30 31 30 31", days_in)
-    print "{\"currency\": \"USD\", \"rates\": {\"PHP\": 56.25}, \"paydays\": ["
-    for (i = 0; i < weeks; i++)
-      printf "%s{\"date\": \"%s\", \"pay\": %d, \"keep\": 0}\n",
-        comma(i), date(7 + 7 * i), 25 * homes * (i ? 1 : 22 * weeks / 104)
-    print "], \"households\": ["
-    for (i = 0; i < homes; i++)
-      printf "%s{\"name\": \"h%d\", \"currency\": \"PHP\", \"flat_fee\": %d}\n", comma(i), i, 5 + i * spread % 4
-    print "], \"requests\": ["
-    for (i = 0; i < homes; i++)
-      printf "%s{\"name\": \"r%d\", \"household\": \"h%d\", \"kind\": \"flexible\", \"rank\": %d, \"amount\": %d, \"due\": \"2027-01-10\", \"every\": \"week\", \"until\": \"%s\", \"days_early\": %d}\n",
-        comma(i), i, i, 1 + i % ranks, 2000 + i * spread % 400, date(2 + 7 * weeks), early
-    print "]}"
-  }'
-}
-
-# The limit is on processor time, so a busy machine doesn't fail it.
-plan_within() {
-  (ulimit -t "$1" && "$PROGRAM" budget.json > plan.txt) || { echo "no plan within $1 s"; exit 1; }
+# The argument sets weeks, homes and early. It may also set ranks, and a spread by which the homes'
+# fees and amounts differ.
+weekly_budget() {
+  write_budget "ranks = 1; spread = 0; $1"'
+    for (i = 0; i < weeks; i++) payday(date(1, 8 + 7 * i), 25 * homes * (i ? 1 : 22 * weeks / 104), 0)
+    for (i = 0; i < homes; i++) {
+      household(5 + i * spread % 4)
+      request(i, "flexible", 1 + i % ranks, 2000 + i * spread % 400, "2027-01-10",
+        repeats("week", date(1, 3 + 7 * weeks)) field("days_early", early))
+    }'
 }
 
 # The total of this name in a plan, in cents.
@@ -46,11 +24,11 @@ expect_totals() {
     { tail -n 9 plan.txt; exit 1; }
 }
 
-budget -v weeks=104 -v homes=8 -v early=21 > budget.json
+weekly_budget "weeks = 104; homes = 8; early = 21"
 plan_within 30
 expect_totals 2355000 145000
 
-budget -v weeks=104 -v homes=4 -v early=30 > budget.json
+weekly_budget "weeks = 104; homes = 4; early = 30"
 plan_within 20
 expect_totals 1203500 46500
 
@@ -58,7 +36,7 @@ expect_totals 1203500 46500
 for homes in 6 7; do
   for early in 21 45; do
     echo "$homes homes, $early days early"
-    budget -v weeks=52 -v homes=$homes -v early=$early -v ranks=$((1 + homes % 2)) -v spread=$((homes * early)) > budget.json
+    weekly_budget "weeks = 52; homes = $homes; early = $early; ranks = 1 + homes % 2; spread = homes * early"
     plan_within 20
     "$PROGRAM" --width 5 budget.json > narrow.txt
     expect_totals "$(total Sent narrow.txt)" "$(total Fees narrow.txt)"

@@ -1,6 +1,8 @@
 // These tests run the real main on a simulated machine.
 import server/scenarios { CommandResult, run_command, write_file }
 
+const readme: Str = embed "../README.md"
+const small: Str = embed "../examples/small.json"
 const family: Str = embed "../examples/family.json"
 const family_plan: Str = embed "../examples/family.txt"
 const dong: Str = embed "../examples/dong.json"
@@ -9,6 +11,13 @@ const cases = embed "cases/"
 
 fn with_tool(scene: fn()) {
   scenarios.run(main, autostart: false, files: [("family.json", family)], scene)
+}
+
+test "the README shows the whole of its first budget, and all that's printed" with scenarios {
+  with_tool(() => {
+    plan = run_command("", input: small).stdout
+    expect readme.contains("```json\n{small}```") and readme.contains("```text\n{plan}```")
+  })
 }
 
 test "the family example is planned from a file or from standard input" with scenarios {

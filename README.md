@@ -192,9 +192,9 @@ of a search that was cut short, so look at `is_exhaustive` in what `make_plan` r
 
 ## What's proved, and what's tested
 
-It's proved that a plan is safe to follow: her own money is never touched, a bill gets all or nothing,
-and the dates are honest. It's only tested that a plan is the best one, and that the budget is read and
-the plan is printed correctly. The lists below go through this by subject.
+In short, it's proved that a plan never touches her own money, gives a bill all or nothing, and has honest
+dates. It's only tested that a plan is the best one, and that the budget is read and the plan is printed
+correctly. The lists below go through this by subject.
 
 The proofs are about the plan that `make_plan` returns, at any width, and its offers. They start from
 the budget that was read, and stop before the plan is written out as text. It isn't proved that a call
